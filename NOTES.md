@@ -1,0 +1,19 @@
+# Notes
+
+## Open questions
+SPEC.md is a short brief. These are the choices that its owner is likeliest to want changed.
+
+- **Who gets a shared border?** The zone whose name comes first in byte order. A zone includes all of its own border. The other usual rule, "the zone to the east", would leave one end of a shared border in neither zone.
+- **What are "gained", "lost" and "stranded"?** An address is *gained* if it goes from no zone into one, *lost* if its zone loses it to another, and *stranded* if it's left in no zone. So each is listed once. Stranding an address doesn't stop a commit.
+- **What if two sessions redraw the same zone?** The second commit is refused, even if its shapes would fit, so that nobody's work is overwritten unseen.
+- **What if the map or the addresses change after a preview?** Its pages still describe the moment that it was made. A plain commit goes ahead if the shapes fit. A client can ask for one that's refused unless it does exactly what the preview listed.
+- **Who may edit?** Anyone who can connect. SPEC.md has no accounts.
+
+## Rules that must always hold
+1. **One zone for a point.** A point inside a zone belongs to it, and a point on a border that zones share belongs to exactly one of them.
+2. **No two zones overlap.** Zones whose interiors overlap never commit, whoever commits first. Zones that only touch may.
+3. **No outline crosses itself.** Such a zone never commits, and nor does one with a hole that isn't inside it.
+4. **The preview is exact.** It lists every address whose zone would change, once, and no other.
+5. **My draft is private, and commits whole or not at all.** It never overwrites a zone that someone else redrew meanwhile.
+6. **The nearest border really is the nearest,** however close the runner-up is.
+7. **What was confirmed is kept,** even through a crash or a power failure.
