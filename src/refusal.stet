@@ -1,0 +1,26 @@
+// Why a request was refused. A refused request changes nothing.
+pub type Refusal =
+  | unknown  // There's no such command.
+  | syntax   // An argument is missing, extra, malformed or out of range.
+  | missing  // There's no such zone or address.
+  | limit(Limit)
+
+// The sizes and quotas. SPEC.md gives none, so these are the server's own.
+pub table Limit   | max: Int {
+  line_bytes      | 4 << 20
+  batch_addresses | 10_000
+  addresses       | 1_000_000
+}
+
+pub fn Limit.check(self, amount: Int) {
+  if amount > @max { fail Refusal.limit(self) }
+}
+
+pub fn Refusal.reply(self) -> Text {
+  match self {
+    :unknown => "ERR unknown"
+    :syntax => "ERR syntax"
+    :missing => "ERR missing"
+    :limit(limit) => "ERR limit {limit.name} {limit.max}"
+  }
+}
