@@ -1,8 +1,11 @@
 // Why a request was refused. A refused request changes nothing.
 pub type Refusal =
-  | unknown  // There's no such command.
-  | syntax   // An argument is missing, extra, malformed or out of range.
-  | missing  // There's no such zone or address.
+  | unknown   // There's no such command.
+  | syntax    // An argument is missing, extra, malformed or out of range.
+  | missing   // There's no such zone or address.
+  | short     // A ring has fewer than three corners.
+  | crossing  // A ring crosses or touches itself.
+  | hole      // A hole isn't inside the outline, or overlaps or runs along another ring.
   | limit(Limit)
 
 // The sizes and quotas. SPEC.md gives none, so these are the server's own.
@@ -21,6 +24,9 @@ pub fn Refusal.reply(self) -> Text {
     :unknown => "ERR unknown"
     :syntax => "ERR syntax"
     :missing => "ERR missing"
+    :short => "ERR short"
+    :crossing => "ERR crossing"
+    :hole => "ERR hole"
     :limit(limit) => "ERR limit {limit.name} {limit.max}"
   }
 }

@@ -1,0 +1,33 @@
+// One straight piece of a border.
+must not panic
+
+import ./grid { Point }
+
+// An edge starts at whichever of its ends comes first, so two zones that share one describe it the
+// same way. "Above" is to the left on the way from its start to its end, which for an upright edge
+// is the west.
+pub data Edge {
+  start: Point,
+  end: Point,
+  has_inside_above: Bool,
+  owner: Size,  // the position of its shape, among those that are being compared
+}
+
+// The edge of a ring that goes from `from` to `to`, with the inside on its left.
+pub fn Edge.of_ring(from: Point, to: Point, owner: Size) -> Edge {
+  if from < to {
+    Edge { start: from, end: to, has_inside_above: true, owner }
+  } else {
+    Edge { start: to, end: from, has_inside_above: false, owner }
+  }
+}
+
+// Positive if the point is above the edge's line, negative if it's below, and 0 if it's on it.
+pub fn Edge.side(self, point: Point) -> Int { grid.side(@start, @end, point) }
+
+// Whether each edge passes from one side of the other to the other side. Touching isn't crossing.
+pub fn Edge.crosses(self, other: Edge) -> Bool { @separates(other) and other.separates(self) }
+
+fn Edge.separates(self, other: Edge) -> Bool {
+  @side(other.start).sign() * @side(other.end).sign() < 0
+}

@@ -1,0 +1,111 @@
+// Slow, plain geometry for the tests to compare with. It shares no code with the server's, and is
+// only meant for small coordinates, where floats are exact enough.
+import random
+import ./grid { Point }
+
+pub type Rings = List<List<Point>>
+type Segment = (Point, Point)
+
+// Reads rings as in "0 0 9 0 0 9, 1 1 2 1 1 2".
+pub fn rings_of(text: Str) -> Rings {
+  text.split(',').map(ring => {
+    numbers = ring.words().map(word => word.to_int() else panic("not a number"))
+    numbers.chunks(2).map(pair => Point { x: pair[0], y: pair[1] })
+  })
+}
+
+// On a grid this small, corners and edges often coincide.
+pub fn random_ring(edit rng: random.Rng, corners: Int, width: Int) -> List<Point> {
+  var ring = List<Point>()
+  for _ in 0..corners {
+    ring.push(Point { x: rng.below(width + 1), y: rng.below(width + 1) })
+  }
+
+  ring
+}
+
+fn segments(rings: [List<Point>]) -> List<Segment> {
+  rings.flat_map(ring => List.filled_by(ring.size, i => (ring[i], ring[(i + 1) % ring.size])))
+}
+
+fn turn(a: Point, b: Point, c: Point) -> Int {
+  (a.x * (b.y - c.y) + b.x * (c.y - a.y) + c.x * (a.y - b.y)).sign()
+}
+
+fn is_on(segment: Segment, p: Point) -> Bool {
+  (a, b) = segment
+  turn(a, b, p) == 0 and (a.x - p.x) * (b.x - p.x) + (a.y - p.y) * (b.y - p.y) <= 0
+}
+
+fn ends_touching(s: Segment, t: Segment) -> Set<Point> {
+  Set.of([s.0, s.1, t.0, t.1].filter(p => is_on(s, p) and is_on(t, p)))
+}
+
+fn do_cross(s: Segment, t: Segment) -> Bool {
+  turn(s.0, s.1, t.0) * turn(s.0, s.1, t.1) < 0 and turn(t.0, t.1, s.0) * turn(t.0, t.1, s.1) < 0
+}
+
+// The ring mustn't repeat a corner straight away.
+pub fn is_simple(ring: List<Point>) -> Bool {
+  sides = segments([ring])
+  for i in 0..sides.size {
+    for j in 0..i {
+      shared = if i - j == 1 or i - j == sides.size - 1 { 1 } else { 0 }
+      if do_cross(sides[i], sides[j]) or ends_touching(sides[i], sides[j]).size != shared {
+        return false
+      }
+    }
+  }
+
+  true
+}
+
+// Where an upright line at x cuts the segments.
+fn cuts(sides: [Segment], x: F64) -> List<F64> {
+  sides
+    .filter(((a, b)) => (F64(a.x) < x) != (F64(b.x) < x))
+    .map(((a, b)) => F64(a.y) + (x - F64(a.x)) * F64(b.y - a.y) / F64(b.x - a.x))
+}
+
+fn is_inside(rings: [List<Point>], x: F64, y: F64) -> Bool {
+  cuts(segments(rings), x).count(cut => cut > y) % 2 == 1
+}
+
+fn midpoints(values: [F64]) -> List<F64> {
+  sorted = values.sorted_by(value => value)
+  var found = List<F64>()
+  for i in 1..sorted.size {
+    if sorted[i] - sorted[i - 1] > 1e-9 { found.push((sorted[i] + sorted[i - 1]) / 2.0) }
+  }
+
+  found
+}
+
+// At least one point in each of the pieces that the rings cut the plane into.
+fn samples(rings: [List<Point>]) -> List<(F64, F64)> {
+  sides = segments(rings)
+  var xs = sides.map(((a, _)) => F64(a.x))
+  for (a, b) in sides {
+    for (c, d) in sides {
+      if not do_cross((a, b), (c, d)) { continue }
+      along = F64((c.x - a.x) * (d.y - c.y) - (c.y - a.y) * (d.x - c.x))
+        / F64((b.x - a.x) * (d.y - c.y) - (b.y - a.y) * (d.x - c.x))
+      xs.push(F64(a.x) + along * F64(b.x - a.x))
+    }
+  }
+
+  midpoints(xs).flat_map(x => midpoints(cuts(sides, x)).map(y => (x, y)))
+}
+
+// Whether simple rings make an outline and its holes.
+pub fn holes_fit(rings: Rings) -> Bool {
+  sides = segments(rings)
+  for i in 0..sides.size {
+    if sides[..i].any(side => ends_touching(side, sides[i]).size > 1) { return false }
+  }
+
+  samples(rings).all(((x, y)) => {
+    holes_here = rings[1..].count(hole => is_inside([hole], x, y))
+    holes_here == 0 or (holes_here == 1 and is_inside(rings[..1], x, y))
+  })
+}

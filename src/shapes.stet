@@ -1,0 +1,57 @@
+// A zone's shape. Only `Shape.new` makes one, so every Shape has passed its checks.
+import ./edges { Edge }
+import ./grid { Point }
+import ./refusal { Refusal }
+import ./sweep { sweep }
+
+// The corners of a closed outline. The last is joined to the first.
+pub type Ring = List<Point>
+
+// The first ring is the outline, and goes counterclockwise. The rest are holes, and go clockwise.
+// So the inside is always on the left.
+pub type Shape { pub readonly rings: List<Ring> }
+
+// The rings may go either way round, and may repeat a corner straight away or at the end. No ring
+// may touch itself. A hole may touch the outline or another hole, but only at single points.
+pub fn Shape.new(outline: [Point], holes: [Ring]) -> Shape {
+  var rings =
+    [simple_ring(outline, is_hole: false)] + holes.map(hole => simple_ring(hole, is_hole: true))
+  shape = Shape { rings }
+  if not holes.is_empty() { check_holes(shape) }
+  shape
+}
+
+pub fn Shape.edges(self, owner: Size) -> List<Edge> {
+  @rings.flat_map(ring => ring_edges(ring, owner))
+}
+
+fn ring_edges(ring: [Point], owner: Size) -> List<Edge> {
+  List.filled_by(ring.size, i => Edge.of_ring(ring[i], ring[(i + 1) % ring.size], owner))
+}
+
+fn simple_ring(corners: [Point], is_hole: Bool) -> Ring {
+  var ring = copy corners
+  ring.dedup()
+  if ring.first() == ring.last() { _ = ring.pop() }
+  if ring.size < 3 { fail Refusal.short }
+
+  // A ring that never meets itself has just one way into each corner and one way out.
+  sweep(ring_edges(ring, 0), stop => {
+    if stop.arriving.size + stop.leaving.size != 2 or stop.has_crossing() { fail Refusal.crossing }
+  })
+
+  if is_clockwise(ring) != is_hole { ring[1..].reverse() }
+  ring
+}
+
+fn is_clockwise(ring: [Point]) -> Bool {
+  var doubled_area: i128 = 0
+  for i in 2..ring.size { doubled_area += grid.side(ring[0], ring[i - 1], ring[i]) }
+  doubled_area < 0
+}
+
+fn check_holes(shape: Shape) {
+  sweep(shape.edges(0), stop => {
+    if stop.is_inside_out() or stop.clash() is not none { fail Refusal.hole }
+  })
+}

@@ -1,0 +1,96 @@
+import random
+import ./model { Rings, rings_of }
+
+fn verdict(rings: Rings) -> Text {
+  _ = Shape(rings[0], rings[1..]) catch refusal { return refusal.reply() }
+  "OK"
+}
+
+const square = "0 0 10 0 10 10 0 10"
+
+test "a ring that crosses or touches itself is refused" {
+  ring = each(
+    "0 0 4 4 4 0 0 4",          // a bow tie
+    "0 0 2 2 4 4 4 0 2 2 0 4",  // one that crosses at a corner
+    "0 0 4 0 4 4 2 0 0 4",      // a corner on another edge
+    "0 0 4 0 4 4 4 8 4 6 0 4",  // a spike
+    "0 0 1 1 2 2",              // no area
+    "0 0 4 0 0 4 0 0 4 0 0 4",  // twice round
+  )
+  expect verdict(rings_of(ring)) == "ERR crossing"
+  expect verdict(rings_of("-9 -9 20 -9 20 20 -9 20, {ring}")) == "ERR crossing"
+}
+
+test "a ring needs three different corners" {
+  expect verdict(rings_of(each("", "1 1", "0 0 1 1", "0 0 1 1 1 1 0 0"))) == "ERR short"
+}
+
+test "repeated corners are dropped, and rings are turned to have the inside on their left" {
+  rings = rings_of("0 0 0 9 0 9 9 0 0 0, 1 1 2 1 1 2")
+  expect Shape(rings[0], rings[1..]).rings == rings_of("0 0 9 0 0 9, 1 1 1 2 2 1")
+}
+
+test "a hole has to be inside the outline, and clear of the other holes" {
+  holes = each(
+    "11 1 12 1 11 2",     // beside it
+    "1 -5 2 -5 1 -4",     // below it
+    "5 5 15 5 5 6",       // across it
+    "-1 -1 30 -1 -1 30",  // around it
+    "0 0 5 0 5 5",        // along it
+    square,
+    "1 1 8 1 1 8, 2 2 3 2 2 3",  // in another hole
+    "1 1 8 1 1 8, 8 1 8 8 1 8",  // along another hole
+  )
+  expect verdict(rings_of("{square}, {holes}")) == "ERR hole"
+}
+
+test "a hole may touch another ring at a point" {
+  expect verdict(rings_of("{square}, 0 0 5 4 4 5, 5 4 10 5 6 6")) == "OK"
+}
+
+fn model_verdict(rings: Rings) -> Text {
+  if not rings.all(ring => model.is_simple(ring)) { return "ERR crossing" }
+  if model.holes_fit(rings) { "OK" } else { "ERR hole" }
+}
+
+fn has_repeat(ring: [Point]) -> Bool { ring_edges(ring, 0).any(edge => edge.start == edge.end) }
+
+// Stretches a small grid over the whole range of coordinates, which changes no verdict.
+fn stretched(rings: Rings, width: Int) -> Rings {
+  step = 2 * grid.max_coordinate / width
+  rings.map(ring => {
+    ring.map(p => Point {
+      x: p.x * step - grid.max_coordinate,
+      y: p.y * step - grid.max_coordinate,
+    })
+  })
+}
+
+test "random outlines get the model's verdict" {
+  var rng = random.new(1), accepted = 0
+  for _ in 0..20_000 {
+    corners = 3 + rng.below(6)
+    rings: Rings = [model.random_ring(edit rng, corners, 4)]
+    if has_repeat(rings[0]) { continue }
+    expected = if model.is_simple(rings[0]) { "OK" } else { "ERR crossing" }
+    expect (rings, verdict(rings), verdict(stretched(rings, 4))) == (rings, expected, expected)
+    if expected == "OK" { accepted += 1 }
+  }
+
+  expect accepted > 2_000
+}
+
+test "random holes get the model's verdict" {
+  var rng = random.new(2), accepted = 0
+  for _ in 0..15_000 {
+    var rings =
+      rings_of(["0 0 5 0 5 5 0 5", "0 0 5 0 5 5 3 3 0 5", "0 2 3 0 5 3 2 5"][rng.below(3)])
+    for _ in 0..1 + rng.below(2) { rings.push(model.random_ring(edit rng, 3, 5)) }
+    if rings.any(ring => has_repeat(ring)) { continue }
+    expected = model_verdict(rings)
+    expect (rings, verdict(rings), verdict(stretched(rings, 5))) == (rings, expected, expected)
+    if expected == "OK" { accepted += 1 }
+  }
+
+  expect accepted > 1_000
+}
