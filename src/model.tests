@@ -109,3 +109,36 @@ pub fn holes_fit(rings: Rings) -> Bool {
     holes_here == 0 or (holes_here == 1 and is_inside(rings[..1], x, y))
   })
 }
+
+pub fn do_overlap(a: Rings, b: Rings) -> Bool {
+  samples(a + b).any(((x, y)) => is_inside(a, x, y) and is_inside(b, x, y))
+}
+
+// A valid shape somewhere on a grid of this width. Some have a hole.
+pub fn random_shape(edit rng: random.Rng, width: Int) -> Rings {
+  loop {
+    size = 1 + rng.below(width)
+    corners = 3 + rng.below(3)
+    var rings: Rings = [random_ring(edit rng, corners, size)]
+    if size >= 3 and rng.below(3) == 0 {
+      rings = rings_of("0 0 {size} 0 {size} {size} 0 {size}") + rings
+    }
+
+    if rings.all(ring => Set.of(ring).size == ring.size and is_simple(ring)) and holes_fit(rings) {
+      dx = rng.below(width - size + 1)
+      dy = rng.below(width - size + 1)
+      return rings.map(ring => ring.map(p => Point { x: p.x + dx, y: p.y + dy }))
+    }
+  }
+}
+
+// Zones that don't overlap, though many touch.
+pub fn random_map(edit rng: random.Rng, width: Int, tries: Int) -> List<Rings> {
+  var map = List<Rings>()
+  for _ in 0..tries {
+    shape = random_shape(edit rng, width)
+    if not map.any(other => do_overlap(shape, other)) { map.push(shape) }
+  }
+
+  map
+}

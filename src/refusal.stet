@@ -1,11 +1,14 @@
+import ./names { Name }
+
 // Why a request was refused. A refused request changes nothing.
 pub type Refusal =
-  | unknown   // There's no such command.
-  | syntax    // An argument is missing, extra, malformed or out of range.
-  | missing   // There's no such zone or address.
-  | short     // A ring has fewer than three corners.
-  | crossing  // A ring crosses or touches itself.
-  | hole      // A hole isn't inside the outline, or overlaps or runs along another ring.
+  | unknown              // There's no such command.
+  | syntax               // An argument is missing, extra, malformed or out of range.
+  | missing              // There's no such zone or address.
+  | short                // A ring has fewer than three corners.
+  | crossing             // A ring crosses or touches itself.
+  | hole                 // A hole isn't inside the outline, or overlaps or runs along another ring.
+  | overlap(Name, Name)  // These zones' interiors overlap.
   | limit(Limit)
 
 // The sizes and quotas. SPEC.md gives none, so these are the server's own.
@@ -27,6 +30,7 @@ pub fn Refusal.reply(self) -> Text {
     :short => "ERR short"
     :crossing => "ERR crossing"
     :hole => "ERR hole"
+    :overlap(first, second) => "ERR overlap {first} {second}"
     :limit(limit) => "ERR limit {limit.name} {limit.max}"
   }
 }

@@ -1,0 +1,73 @@
+import random
+import ./model { Rings, rings_of }
+
+// Names the shapes z0, z1 and so on.
+fn zones_of(shapes: [Rings]) -> List<Zone> {
+  List.filled_by(shapes.size, i => {
+    shape = Shape(shapes[i][0], shapes[i][1..]) catch _ { panic("not a valid shape") }
+    Zone { name: "z{i}", shape: Frozen.of(shape) }
+  })
+}
+
+fn verdict(shapes: [Rings]) -> Text {
+  check_no_overlap(zones_of(shapes)) catch refusal { return refusal.reply() }
+  "OK"
+}
+
+const ring_road = "0 0 10 0 10 10 0 10, 4 4 6 4 6 6 4 6"
+
+test "zones may touch, share a border or fill a hole" {
+  other = each(
+    "10 0 20 0 20 10 10 10",
+    "10 2 20 2 20 3 10 3",
+    "10 10 20 10 20 20",
+    "5 10 6 11 4 11",
+    "4 4 6 4 6 6 4 6",
+    "4 4 6 5 5 6",
+  )
+  expect verdict([rings_of(ring_road), rings_of(other)]) == "OK"
+}
+
+test "zones overlap even if no edges cross" {
+  other = each(
+    ring_road,
+    "0 0 10 0 10 10 0 10",
+    "1 1 2 1 1 2",
+    "-1 -1 30 -1 -1 30",
+    "0 0 10 0 4 4",
+    "4 4 6 4 7 5 6 6 4 6",
+  )
+  expect verdict([rings_of(ring_road), rings_of(other)]) == "ERR overlap z0 z1"
+}
+
+test "the thinnest sliver is an overlap, at the ends of the grid" {
+  lower = rings_of("-1000000000 -1000000000 1000000000 -1000000000 1000000000 999999999")
+  touching = rings_of("-1000000000 -1000000000 1000000000 999999999 0 1000000000")
+  sliver = rings_of("-999999999 -999999999 999999999 999999998 0 1000000000")
+  clear = rings_of("-999999999 -999999999 999999999 999999999 0 1000000000")
+  expect verdict([lower, touching]) == "OK" and verdict([lower, clear]) == "OK"
+  expect verdict([lower, sliver]) == "ERR overlap z0 z1"
+}
+
+test "a random shape on a random map is refused just when the model finds an overlap" {
+  var rng = random.new(3), accepted = 0
+  for _ in 0..300 {
+    map = model.random_map(edit rng, 6, 8)
+    expect (map, verdict(map)) == (map, "OK")
+    for _ in 0..10 {
+      shapes = map + [model.random_shape(edit rng, 6)]
+      overlaps = List
+        .filled_by(map.size, i => i)
+        .filter(i => model.do_overlap(map[i], shapes[map.size]))
+        .map(i => "ERR overlap z{i} z{map.size}")
+      if overlaps.is_empty() {
+        expect (shapes, verdict(shapes)) == (shapes, "OK")
+        accepted += 1
+      } else {
+        expect overlaps.has(verdict(shapes))
+      }
+    }
+  }
+
+  expect accepted > 300
+}
