@@ -1,5 +1,6 @@
 // These tests run the real main on a simulated network, disk and clock.
-import server/scenarios { power_loss, set_disk_fault, start, write_bytes }
+import tasks
+import server/scenarios { close, power_loss, set_disk_fault, start, write_bytes }
 
 with scenarios
 
@@ -46,5 +47,92 @@ test "a write that can't be saved isn't seen" {
     expect send("ann", "REGISTER a 2 2\nADDRESS a") == "ERR unavailable\nOK 1 1"
     set_disk_fault(:ok)
     expect send("ann", "REGISTER a 3 3\nADDRESS a") == "OK\nOK 3 3"
+  })
+}
+
+// ## Sessions
+
+// The corners of a rectangle from y = 0 to 10.
+fn strip(left: Int, right: Int) -> Text { "{left} 0 {right} 0 {right} 10 {left} 10" }
+
+// Makes the edits, one on each line, in a session that's left open.
+fn begin(connection: Str, edits: Str) {
+  replies = send(connection, "BEGIN\n{edits}").lines().map(line => "{line}")
+  expect replies == List.filled(edits.lines().size + 1, "OK")
+}
+
+fn commit(edits: Str) {
+  begin("owner", edits)
+  expect send("owner", "COMMIT") == "OK"
+}
+
+fn draw_west_and_east() {
+  commit("DRAW west {strip(0, 10)}\nDRAW east {strip(10, 20)}")
+}
+
+test "a draft is private until it's committed, and is gone after an abort or a disconnection" {
+  with_server(() => {
+    begin("ann", "DRAW park 0 0 9 0 0 9 HOLE 1 1 1 2 2 1")
+    expect send("bo", "ZONES\nSHAPE park") == "OK 0\nERR missing"
+    expect send("ann", "COMMIT\nCOMMIT") == "OK\nERR no_session"
+    expect send("bo", "ZONES\nSHAPE park") == "OK 1\npark\nOK 0 0 9 0 0 9 HOLE 1 1 1 2 2 1"
+
+    begin("ann", "DROP park")
+    expect send("ann", "BEGIN") == "ERR in_session"
+    if each(true, false) { expect send("ann", "ABORT") == "OK" } else { close("ann") }
+    expect send("ann", "COMMIT\nSTATUS") == "ERR no_session\nOK zones 1 addresses 0"
+  })
+}
+
+test "a border moves in one commit, and a refused draft can be mended" {
+  with_server(() => {
+    draw_west_and_east()
+    begin("ann", "DRAW west {strip(0, 15)}")
+    expect send("ann", "COMMIT\nSHAPE west") == "ERR overlap east west\nOK {strip(0, 10)}"
+    expect send("ann", "DRAW east 15 0 20 10 20 0 15 10") == "ERR crossing"
+    expect send("ann", "DRAW east {strip(15, 20)}\nCOMMIT") == "OK\nOK"
+    expect send("bo", "SHAPE west\nZONES east") == "OK {strip(0, 15)}\nOK 1\nwest"
+  })
+}
+
+test "only a zone that the session can see is dropped" {
+  with_server(() => {
+    draw_west_and_east()
+    begin("ann", "DRAW new {strip(0, 5)}\nDROP new\nDRAW west {strip(0, 5)}\nDROP west")
+    expect send("ann", "DROP {each("new", "west", "north")}") == "ERR missing"
+    expect send("ann", "COMMIT\nZONES") == "OK\nOK 1\neast"
+  })
+}
+
+test "a session doesn't undo what someone else did to the same zone" {
+  with_server(() => {
+    draw_west_and_east()
+    begin("ann", each("DRAW west {strip(0, 5)}", "DROP west"))
+    commit(each("DRAW west {strip(0, 6)}", "DROP west"))
+    expect send("ann", "COMMIT") == "ERR conflict west"
+  })
+}
+
+test "of sessions that commit at once, one gets the contested land and the others are refused" {
+  with_server(() => {
+    for i in 0..3 { begin("editor-{i}", "DRAW z{i} {strip(i, 10 + i)}") }
+    begin("editor-3", "DRAW apart {strip(50, 60)}")
+    replies = simulate(only: [], () => tasks.map_index(4, i => send("editor-{i}", "COMMIT")))
+    expect replies[..3].count(reply => reply == "OK") == 1 and replies[3] == "OK"
+    expect replies.count(reply => reply.starts_with("ERR overlap")) == 2
+    expect send("bo", "STATUS") == "OK zones 2 addresses 0"
+  })
+}
+
+test "whatever fails, a commit happens whole or not at all, and a confirmed one is kept" {
+  with_server(() => {
+    draw_west_and_east()
+    begin("ann", "DRAW west {strip(0, 15)}\nDRAW east {strip(15, 20)}")
+    reply = simulate(() => send("ann", "COMMIT"))
+
+    shapes = send("bo", "SHAPE west\nSHAPE east")
+    was_saved = shapes == "OK {strip(0, 15)}\nOK {strip(15, 20)}"
+    was_dropped = shapes == "OK {strip(0, 10)}\nOK {strip(10, 20)}"
+    expect was_saved or (was_dropped and reply != "OK")
   })
 }

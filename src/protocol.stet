@@ -3,8 +3,19 @@ import ./addresses { Address }
 import ./grid { Coordinate, Point }
 import ./names { Name }
 import ./refusal { Limit, Refusal }
+import ./shapes { Ring }
 
-pub type Request = register(List<Address>) | unregister(Name) | address(Name)
+pub type Query = address(Name) | shape(Name) | zones(after: Name?) | status
+
+pub type Request =
+  | query(Query)
+  | register(List<Address>)
+  | unregister(Name)
+  | begin
+  | draw(name: Name, outline: Ring, holes: List<Ring>)
+  | drop(Name)
+  | commit
+  | abort
 
 pub fn parse(line: [u8]) -> Request {
   text = line.utf8() else fail Refusal.unknown
@@ -14,9 +25,22 @@ pub fn parse(line: [u8]) -> Request {
   match command.upper_ascii() {
     "REGISTER" => :register(parse_addresses(arguments))
     "UNREGISTER" => :unregister(only_name(arguments))
-    "ADDRESS" => :address(only_name(arguments))
+    "ADDRESS" => :query(:address(only_name(arguments)))
+    "SHAPE" => :query(:shape(only_name(arguments)))
+    "ZONES" => :query(:zones(if arguments.is_empty() { none } else { only_name(arguments) }))
+    "STATUS" => alone(:query(:status), arguments)
+    "BEGIN" => alone(:begin, arguments)
+    "DRAW" => parse_draw(arguments)
+    "DROP" => :drop(only_name(arguments))
+    "COMMIT" => alone(:commit, arguments)
+    "ABORT" => alone(:abort, arguments)
     else => fail Refusal.unknown
   }
+}
+
+fn alone(take request: Request, arguments: [Str]) -> Request {
+  if not arguments.is_empty() { fail Refusal.syntax }
+  request
 }
 
 fn parse_name(word: Str) -> Name { Name.of(word) else fail Refusal.syntax }
@@ -42,4 +66,14 @@ fn parse_addresses(words: [Str]) -> List<Address> {
   Limit.batch_addresses.check(words.size / 3)
   words.chunks(3)
     .map(entry => Address { name: parse_name(entry[0]), point: parse_point(entry[1..]) })
+}
+
+fn parse_draw(words: [Str]) -> Request {
+  name = parse_name(words.first() else fail Refusal.syntax)
+  var rings = words[1..]
+    .split_where(word => word.equals_no_case_ascii("HOLE"))
+    .map(ring => ring.chunks(2).map(pair => parse_point(pair)))
+  Limit.zone_corners.check(rings.sum(ring => ring.size))
+  outline = rings.remove(0)
+  :draw(name, outline, holes: rings)
 }

@@ -9,6 +9,10 @@ pub type Refusal =
   | crossing             // A ring crosses or touches itself.
   | hole                 // A hole isn't inside the outline, or overlaps or runs along another ring.
   | overlap(Name, Name)  // These zones' interiors overlap.
+  | conflict(Name)       // Someone else has changed this zone since the session began.
+  | no_session           // The command needs a BEGIN first.
+  | in_session           // A session is already open.
+  | unavailable          // The server is too busy, or is short of memory or disk.
   | limit(Limit)
 
 // The sizes and quotas. SPEC.md gives none, so these are the server's own.
@@ -16,6 +20,11 @@ pub table Limit   | max: Int {
   line_bytes      | 4 << 20
   batch_addresses | 10_000
   addresses       | 1_000_000
+  zone_corners    | 100_000
+  draft_zones     | 10_000
+  draft_corners   | 500_000
+  zones           | 100_000
+  map_corners     | 2_000_000
 }
 
 pub fn Limit.check(self, amount: Int) {
@@ -31,6 +40,10 @@ pub fn Refusal.reply(self) -> Text {
     :crossing => "ERR crossing"
     :hole => "ERR hole"
     :overlap(first, second) => "ERR overlap {first} {second}"
+    :conflict(zone) => "ERR conflict {zone}"
+    :no_session => "ERR no_session"
+    :in_session => "ERR in_session"
+    :unavailable => "ERR unavailable"
     :limit(limit) => "ERR limit {limit.name} {limit.max}"
   }
 }

@@ -1,4 +1,5 @@
 // A zone's shape. Only `Shape.new` makes one, so every Shape has passed its checks.
+import server/store
 import ./edges { Edge }
 import ./grid { Point }
 import ./refusal { Refusal }
@@ -11,6 +12,15 @@ pub type Ring = List<Point>
 // So the inside is always on the left.
 pub type Shape { pub readonly rings: List<Ring> }
 
+pub Shape is store.Row
+
+// As DRAW takes it.
+pub Shape is Shown {
+  fn text(self) -> Text {
+    @rings.map(ring => ring.map(corner => "{corner}").join(" ")).join(" HOLE ")
+  }
+}
+
 // The rings may go either way round, and may repeat a corner straight away or at the end. No ring
 // may touch itself. A hole may touch the outline or another hole, but only at single points.
 pub fn Shape.new(outline: [Point], holes: [Ring]) -> Shape {
@@ -20,6 +30,8 @@ pub fn Shape.new(outline: [Point], holes: [Ring]) -> Shape {
   if not holes.is_empty() { check_holes(shape) }
   shape
 }
+
+pub fn Shape.corners(self) -> Int { @rings.sum(ring => ring.size) }
 
 pub fn Shape.edges(self, owner: Size) -> List<Edge> {
   @rings.flat_map(ring => ring_edges(ring, owner))

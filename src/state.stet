@@ -4,8 +4,9 @@ import server/saved_state
 import server/store
 import ./addresses { Addresses }
 import ./refusal { Refusal }
+import ./zones { Zones }
 
-pub type State { pub addresses: Addresses = Addresses.new() }
+pub type State { pub addresses: Addresses = Addresses.new(), pub zones: Zones = Zones.new() }
 
 pub State is store.Tables
 

@@ -2,7 +2,7 @@
 import error
 import net
 import server/listener
-import ./commands
+import ./commands { Session }
 import ./protocol
 import ./refusal { Limit, Refusal }
 
@@ -13,17 +13,18 @@ pub const options: listener.Options = listener.Options {
 }
 
 pub fn handle_connection(edit connection: listener.Connection) {
+  var session = Session()
   loop {
     connection.mark_idle()  // A shutdown doesn't wait for a connection that is between requests.
     line = connection.read_line(Limit.line_bytes.max)
-    reply = commands.run(protocol.parse(line)) catch e {
+    reply = session.run(protocol.parse(line)) catch e {
       match e {
         // The client may be speaking another protocol, so its later lines mustn't run as commands.
         Refusal(:unknown) => return connection.send("{Refusal.unknown.reply()}\n")
         Refusal(refusal) => refusal.reply()
         error.Error(failure) => {
           Log.line("can't save a change: {failure}")
-          if failure.had_no_effect() { "ERR unavailable" } else { "ERR uncertain" }
+          if failure.had_no_effect() { Refusal.unavailable.reply() } else { "ERR uncertain" }
         }
       }
     }
@@ -35,7 +36,7 @@ pub fn handle_connection(edit connection: listener.Connection) {
 // The listener calls this whenever a connection ends, unless handle_connection returned normally.
 pub fn send_goodbye(socket: net.Conn, reason: listener.EndReason) {
   match reason {
-    :full => _ = Net.write(socket, "ERR unavailable\n")
+    :full => _ = Net.write(socket, "{Refusal.unavailable.reply()}\n")
     :too_long => _ = Net.write(socket, "{Refusal.limit(:line_bytes).reply()}\n")
     :draining | :idle | :stopped(_) | :closed | :aborted => {}
   }

@@ -1,0 +1,61 @@
+// The edits of one session. They belong to its connection, and nobody else sees them until they're
+// committed.
+import ./layout { Zone }
+import ./names { Name }
+import ./refusal { Limit, Refusal }
+import ./shapes { Shape }
+
+// The map's revision goes up by one with each commit.
+pub type Revision = Int
+
+pub data Edit {
+  shape: Frozen<Shape>?,  // none if the zone is to be dropped
+  did_exist: Bool,        // whether the zone was on the map when the session first edited it
+}
+
+pub type Draft {
+  pub readonly base: Revision,  // the map's revision when the session began
+  pub readonly edits: Map<Name, Edit> = Map(),
+  corners: Int = 0,
+}
+
+pub fn Draft.new(base: Revision) -> Draft { Draft { base } }
+
+pub fn Draft.draw(edit self, name: Name, take shape: Frozen<Shape>, is_on_map: Bool) {
+  @set(name, Edit { shape, did_exist: @edits.get(name)?.did_exist else is_on_map })
+}
+
+pub fn Draft.drop(edit self, name: Name, is_on_map: Bool) {
+  match @edits.get(name) {
+    none if is_on_map => @set(name, Edit { shape: none, did_exist: true })
+    some(Edit { shape: some(_), did_exist: true }) =>
+      @set(name, Edit { shape: none, did_exist: true })
+    some(Edit { shape: some(shape), did_exist: false }) => {
+      @corners -= shape.corners()
+      @edits.swap_remove(name)
+    }
+    else => fail Refusal.missing
+  }
+}
+
+fn Draft.set(edit self, name: Name, take new_edit: Edit) {
+  corners = @corners - (@edits.get(name)?.corners() else 0) + new_edit.corners()
+  Limit.draft_corners.check(corners)
+  if not @edits.has(name) { Limit.draft_zones.check(@edits.size + 1) }
+  @corners = corners
+  @edits[name] = new_edit
+}
+
+fn Edit.corners(self) -> Int { @shape?.corners() else 0 }
+
+// Whether committing an edit would undo what someone else has done to the same zone. `latest` is
+// the revision that last drew it, or none if it isn't on the map now.
+pub fn Draft.conflicts(self, zone_edit: Edit, latest: Revision?) -> Bool {
+  if latest is some(revision) { revision > @base } else { zone_edit.did_exist }
+}
+
+// What these zones become: the ones that the draft leaves alone, and all that it draws.
+pub fn Draft.applied_to(self, zones: [Zone]) -> List<Zone> {
+  zones.filter(zone => not @edits.has(zone.name))
+    + @edits.filter_map((name, zone_edit) => Zone { name, shape: try zone_edit.shape })
+}
