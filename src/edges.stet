@@ -31,3 +31,12 @@ pub fn Edge.crosses(self, other: Edge) -> Bool { @separates(other) and other.sep
 fn Edge.separates(self, other: Edge) -> Bool {
   @side(other.start).sign() * @side(other.end).sign() < 0
 }
+
+// Whether the point is on the edge, which includes its ends.
+pub fn Edge.has(self, point: Point) -> Bool { @start <= point <= @end and @side(point) == 0 }
+
+// Whether the edge is met by going down from the point. Of two edges that join right under it, just
+// one counts if they go on in the same direction.
+pub fn Edge.passes_under(self, point: Point) -> Bool {
+  @start.x <= point.x < @end.x and @side(point) > 0
+}

@@ -1,11 +1,17 @@
 // Questions about several zones together.
 import ./edges { Edge }
+import ./grid { Point }
 import ./names { Name }
 import ./refusal { Refusal }
 import ./shapes { Shape }
 import ./sweep { sweep }
 
 pub data Zone { name: Name, shape: Frozen<Shape> }
+
+// The zone that a point belongs to. A shared border goes to the name that comes first.
+pub fn holder(zones: [Zone], point: Point) -> Name? {
+  zones.filter(zone => zone.shape.covers(point)).min_by(zone => zone.name[..])?.name
+}
 
 // Fails with the names of two zones whose interiors overlap, if there are any.
 pub fn check_no_overlap(zones: [Zone]) {

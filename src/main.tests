@@ -19,7 +19,7 @@ test "addresses are registered, moved and removed, and survive a power failure" 
     expect send("ann", "REGISTER a 1 2 b 3 4 c 5 6\nregister a -7 8\nUNREGISTER b") == "OK\nOK\nOK"
     power_loss()
     start([])
-    expect send("bo", "ADDRESS a\nADDRESS b\nADDRESS c") == "OK -7 8\nERR missing\nOK 5 6"
+    expect send("bo", "ADDRESS a\nADDRESS b\nADDRESS c") == "OK -7 8 -\nERR missing\nOK 5 6 -"
     expect send("bo", "UNREGISTER b") == "ERR missing"
   })
 }
@@ -44,9 +44,9 @@ test "a write that can't be saved isn't seen" {
   with_server(() => {
     expect send("ann", "REGISTER a 1 1") == "OK"
     set_disk_fault(:full)
-    expect send("ann", "REGISTER a 2 2\nADDRESS a") == "ERR unavailable\nOK 1 1"
+    expect send("ann", "REGISTER a 2 2\nADDRESS a") == "ERR unavailable\nOK 1 1 -"
     set_disk_fault(:ok)
-    expect send("ann", "REGISTER a 3 3\nADDRESS a") == "OK\nOK 3 3"
+    expect send("ann", "REGISTER a 3 3\nADDRESS a") == "OK\nOK 3 3 -"
   })
 }
 
@@ -134,5 +134,27 @@ test "whatever fails, a commit happens whole or not at all, and a confirmed one 
     was_saved = shapes == "OK {strip(0, 15)}\nOK {strip(15, 20)}"
     was_dropped = shapes == "OK {strip(0, 10)}\nOK {strip(10, 20)}"
     expect was_saved or (was_dropped and reply != "OK")
+  })
+}
+
+// ## Lookups
+
+test "a shared border belongs to one zone from end to end, after a restart too" {
+  with_server(() => {
+    draw_west_and_east()
+    expect send("ann", "REGISTER home 10 5") == "OK"
+    power_loss()
+    start([])
+    expect send("bo", "LOCATE 10 0\nLOCATE 10 10\nADDRESS home") == "OK east\nOK east\nOK 10 5 east"
+    expect send("bo", "LOCATE 9 5\nLOCATE 0 0\nLOCATE -1 0") == "OK west\nOK west\nOK -"
+  })
+}
+
+test "a hole is in no zone until one fills it, but its rim is" {
+  with_server(() => {
+    commit("DRAW town {strip(0, 10)} HOLE 4 4 6 4 6 6 4 6")
+    expect send("bo", "LOCATE 5 5\nLOCATE 4 5") == "OK -\nOK town"
+    commit("DRAW village 4 4 6 4 6 6 4 6")
+    expect send("bo", "LOCATE 5 5\nLOCATE 4 5") == "OK village\nOK town"
   })
 }

@@ -142,3 +142,17 @@ pub fn random_map(edit rng: random.Rng, width: Int, tries: Int) -> List<Rings> {
 
   map
 }
+
+pub fn covers(rings: Rings, p: Point) -> Bool {
+  segments(rings).any(side => is_on(side, p)) or is_inside(rings, F64(p.x), F64(p.y))
+}
+
+// The shapes are named z0, z1 and so on.
+pub fn holder(map: [Rings], p: Point) -> Text? {
+  var names = List<Text>()
+  for i, rings in map {
+    if covers(rings, p) { names.push("z{i}") }
+  }
+
+  names.sorted().first()
+}

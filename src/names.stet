@@ -7,3 +7,7 @@ fn is_name(text: Str) -> Bool {
     and (text.bytes[0].is_letter() or text.bytes[0].is_digit())
     and text.bytes.all(c => c.is_letter() or c.is_digit() or c is '-' | '_' | '.' | ':' | '/')
 }
+
+pub fn or_dash(zone: Name?) -> Text {
+  if zone is some(name) { name } else { "-" }
+}

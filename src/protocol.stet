@@ -5,7 +5,7 @@ import ./names { Name }
 import ./refusal { Limit, Refusal }
 import ./shapes { Ring }
 
-pub type Query = address(Name) | shape(Name) | zones(after: Name?) | status
+pub type Query = locate(Point) | address(Name) | shape(Name) | zones(after: Name?) | status
 
 pub type Request =
   | query(Query)
@@ -25,6 +25,7 @@ pub fn parse(line: [u8]) -> Request {
   match command.upper_ascii() {
     "REGISTER" => :register(parse_addresses(arguments))
     "UNREGISTER" => :unregister(only_name(arguments))
+    "LOCATE" => :query(:locate(parse_point(arguments)))
     "ADDRESS" => :query(:address(only_name(arguments)))
     "SHAPE" => :query(:shape(only_name(arguments)))
     "ZONES" => :query(:zones(if arguments.is_empty() { none } else { only_name(arguments) }))

@@ -1,4 +1,5 @@
 // The requests that only read. They see the committed map, even during a session.
+import ./names
 import ./protocol { Query }
 import ./refusal { Refusal }
 import ./state { State }
@@ -7,7 +8,11 @@ const zones_per_page = 1_000
 
 pub fn run(state: State, query: Query) -> Text {
   match query {
-    :address(name) => "OK {state.addresses.point_of(name)}"
+    :locate(point) => "OK {names.or_dash(state.zones.holder(point))}"
+    :address(name) => {
+      point = state.addresses.point_of(name)
+      "OK {point} {names.or_dash(state.zones.holder(point))}"
+    }
     :shape(name) => "OK {state.zones.shape_of(name) else fail Refusal.missing}"
     :zones(after) => listing(state.zones.names_after(after, zones_per_page).map(name => "{name}"))
     :status => "OK zones {state.zones.size()} addresses {state.addresses.size()}"

@@ -1,5 +1,6 @@
 // A zone's shape. Only `Shape.new` makes one, so every Shape has passed its checks.
 import server/store
+import ./bounds { Bounds }
 import ./edges { Edge }
 import ./grid { Point }
 import ./refusal { Refusal }
@@ -10,7 +11,7 @@ pub type Ring = List<Point>
 
 // The first ring is the outline, and goes counterclockwise. The rest are holes, and go clockwise.
 // So the inside is always on the left.
-pub type Shape { pub readonly rings: List<Ring> }
+pub type Shape { pub readonly rings: List<Ring>, pub readonly bounds: Bounds }
 
 pub Shape is store.Row
 
@@ -26,7 +27,7 @@ pub Shape is Shown {
 pub fn Shape.new(outline: [Point], holes: [Ring]) -> Shape {
   var rings =
     [simple_ring(outline, is_hole: false)] + holes.map(hole => simple_ring(hole, is_hole: true))
-  shape = Shape { rings }
+  shape = Shape { rings, bounds: Bounds.around(rings[0]) }
   if not holes.is_empty() { check_holes(shape) }
   shape
 }
@@ -35,6 +36,13 @@ pub fn Shape.corners(self) -> Int { @rings.sum(ring => ring.size) }
 
 pub fn Shape.edges(self, owner: Size) -> List<Edge> {
   @rings.flat_map(ring => ring_edges(ring, owner))
+}
+
+// Whether the point is inside the shape or on its border. A hole's rim is part of the border.
+pub fn Shape.covers(self, point: Point) -> Bool {
+  if not @bounds.has(point) { return false }
+  edges = @edges(0)
+  edges.any(edge => edge.has(point)) or edges.count(edge => edge.passes_under(point)) % 2 == 1
 }
 
 fn ring_edges(ring: [Point], owner: Size) -> List<Edge> {

@@ -1,18 +1,32 @@
 // The committed map. Only `Zones.commit` changes it.
 import server/store
+import ./bounds { Bounds, Region }
+import ./cells { Cell, CellKey }
 import ./drafts { Draft, Revision }
+import ./grid { Point }
 import ./layout { Zone }
 import ./names { Name }
 import ./refusal { Limit, Refusal }
 import ./shapes { Shape }
+
+// A cell with no more zones than this in it isn't worth searching in parts.
+const few_zones = 8
 
 data Row {
   shape: Frozen<Shape>,
   revision: Revision,  // the commit that drew it
 }
 
+data RowIndexes { cell: store.Index<CellKey> }
+
+RowIndexes is store.Indexes<Name, Row> {
+  fn add_keys(edit self, _name: Name, row: Row) {
+    for cell in cells.covering(row.shape.bounds) { @cell.add(cell.key()) }
+  }
+}
+
 pub type Zones {
-  rows: store.Table<Name, Row> = store.Table(),
+  rows: store.Table<Name, Row, store.InMemory, RowIndexes> = store.Table(),
   pub readonly revision: Revision = 0,
   pub readonly corners: Int = 0,
 }
@@ -30,6 +44,46 @@ pub fn Zones.shape_of(self, name: Name) -> Frozen<Shape>? { @rows.get(name)?.sha
 pub fn Zones.names_after(self, name: Name?, count: Int) -> List<Name> {
   @rows.all().after(name).limit(count).keys()
 }
+
+// ## Searching
+
+pub fn Zones.holder(self, point: Point) -> Name? {
+  layout.holder(@meeting(Region.covering([Bounds.of_point(point)])), point)
+}
+
+// The zones whose bounds meet the region.
+fn Zones.meeting(self, region: Region) -> List<Zone> {
+  var found = Map<Name, Zone>(), pending: List<Cell> = [cells.root]
+  while pending.pop() is some(cell) {
+    if not region.meets(cell.bounds()) { continue }
+    (zones, children) = @open(cell)
+    for zone in zones {
+      if region.meets(zone.shape.bounds) { found[zone.name] = zone }
+    }
+
+    pending.extend(children)
+  }
+
+  found.values()
+}
+
+// Returns some of the zones that are filed in or inside a cell, and the cells that have the rest.
+fn Zones.open(self, cell: Cell) -> (List<Zone>, List<Cell>) {
+  inside = @rows
+    .all_by(it => it.cell)
+    .from(cell.key())
+    .through(cell.last_key())
+    .limit(few_zones + 1)
+    .map(row => Zone { name: row.key(), shape: row.value().shape })
+  if inside.size <= few_zones { return (inside, []) }
+
+  own = @rows
+    .all_with_key(it => it.cell, cell.key())
+    .map(row => Zone { name: row.key(), shape: row.value().shape })
+  (own, cell.children())
+}
+
+// ## Committing
 
 // If this fails, discard the change.
 pub fn Zones.commit(edit self, draft: Draft) {
@@ -54,6 +108,13 @@ fn Zones.check(self, draft: Draft) {
     if draft.conflicts(zone_edit, @rows.get(name)?.revision) { fail Refusal.conflict(name) }
   }
 
-  zones = @rows.all().map(row => Zone { name: row.key(), shape: row.value().shape })
-  layout.check_no_overlap(draft.applied_to(zones))
+  layout.check_no_overlap(draft.applied_to(@meeting(@region_of(draft))))
+}
+
+// A region that covers every zone of the draft, both as it is and as it would be.
+fn Zones.region_of(self, draft: Draft) -> Region {
+  Region.covering(
+    draft.edits.filter_map((name, _) => @shape_of(name)?.bounds)
+      + draft.edits.filter_map((_, zone_edit) => zone_edit.shape?.bounds)
+  )
 }
