@@ -158,3 +158,13 @@ test "a hole is in no zone until one fills it, but its rim is" {
     expect send("bo", "LOCATE 5 5\nLOCATE 4 5") == "OK village\nOK town"
   })
 }
+
+test "the nearest border is found from inside a zone or outside it" {
+  with_server(() => {
+    expect send("bo", "NEAREST 0 0") == "OK -"
+    draw_west_and_east()
+    expect send("bo", "NEAREST 2 5") == "OK west 2.000 0 0 0 10"
+    expect send("bo", "NEAREST 9 5") == "OK east 1.000 10 0 10 10"
+    expect send("bo", "NEAREST 21 -1") == "OK east 1.414 10 0 20 0"
+  })
+}

@@ -156,3 +156,20 @@ pub fn holder(map: [Rings], p: Point) -> Text? {
 
   names.sorted().first()
 }
+
+pub fn distance_to_segment(a: Point, b: Point, p: Point) -> F64 {
+  (dx, dy) = (F64(b.x - a.x), F64(b.y - a.y))
+  along = ((F64(p.x - a.x) * dx + F64(p.y - a.y) * dy) / (dx * dx + dy * dy)).clamp(0.0, 1.0)
+  ((F64(a.x - p.x) + along * dx).powi(2) + (F64(a.y - p.y) + along * dy).powi(2)).sqrt()
+}
+
+// The name of the zone with the nearest border, and how far that is.
+pub fn nearest(map: [Rings], p: Point) -> (Text, F64) {
+  var found = List<(Text, F64)>()
+  for i, rings in map {
+    for (a, b) in segments(rings) { found.push(("z{i}", distance_to_segment(a, b, p))) }
+  }
+
+  (_, least) = found.min_by(entry => entry.1) else panic("the map is empty")
+  found.filter(entry => entry.1 < least + 1e-9).sorted_by(entry => entry.0[..])[0]
+}

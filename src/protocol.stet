@@ -5,7 +5,13 @@ import ./names { Name }
 import ./refusal { Limit, Refusal }
 import ./shapes { Ring }
 
-pub type Query = locate(Point) | address(Name) | shape(Name) | zones(after: Name?) | status
+pub type Query =
+  | locate(Point)
+  | nearest(Point)
+  | address(Name)
+  | shape(Name)
+  | zones(after: Name?)
+  | status
 
 pub type Request =
   | query(Query)
@@ -26,6 +32,7 @@ pub fn parse(line: [u8]) -> Request {
     "REGISTER" => :register(parse_addresses(arguments))
     "UNREGISTER" => :unregister(only_name(arguments))
     "LOCATE" => :query(:locate(parse_point(arguments)))
+    "NEAREST" => :query(:nearest(parse_point(arguments)))
     "ADDRESS" => :query(:address(only_name(arguments)))
     "SHAPE" => :query(:shape(only_name(arguments)))
     "ZONES" => :query(:zones(if arguments.is_empty() { none } else { only_name(arguments) }))

@@ -9,6 +9,10 @@ const zones_per_page = 1_000
 pub fn run(state: State, query: Query) -> Text {
   match query {
     :locate(point) => "OK {names.or_dash(state.zones.holder(point))}"
+    :nearest(point) => {
+      border = state.zones.nearest_border(point) else return "OK -"
+      "OK {border.zone} {border.distance.to_float().to_fixed(3)} {border.edge.start} {border.edge.end}"
+    }
     :address(name) => {
       point = state.addresses.point_of(name)
       "OK {point} {names.or_dash(state.zones.holder(point))}"

@@ -1,7 +1,9 @@
 // The committed map. Only `Zones.commit` changes it.
 import server/store
+import ./borders { Border }
 import ./bounds { Bounds, Region }
 import ./cells { Cell, CellKey }
+import ./distances { Distance }
 import ./drafts { Draft, Revision }
 import ./grid { Point }
 import ./layout { Zone }
@@ -50,6 +52,40 @@ pub fn Zones.names_after(self, name: Name?, count: Int) -> List<Name> {
 pub fn Zones.holder(self, point: Point) -> Name? {
   layout.holder(@meeting(Region.covering([Bounds.of_point(point)])), point)
 }
+
+// What's still to be searched, and the least distance that anything in it can have.
+type Lead = cell(Cell) | zone(Zone)
+type Leads = Heap<(Distance, Lead)>
+
+// Returns none if the map is empty.
+pub fn Zones.nearest_border(self, point: Point) -> Border? {
+  var best: Border? = none, seen = Set<Name>(), leads = Leads()
+  leads.push((Distance { whole: 0 }, :cell(cells.root)), is_nearer)
+  while leads.pop(is_nearer) is some((at_least, lead)) {
+    if best is some(border) and border.distance.is_less_than(at_least) { break }
+    match lead {
+      :zone(zone) => {
+        border = borders.nearest_of(zone, point)
+        if best.map(rival => border.beats(rival)) else true { best = border }
+      }
+      :cell(cell) => {
+        (zones, children) = @open(cell)
+        for zone in zones {
+          if not seen.add(zone.name) { continue }
+          leads.push((distances.to_bounds(point, zone.shape.bounds), :zone(zone)), is_nearer)
+        }
+
+        for child in children {
+          leads.push((distances.to_bounds(point, child.bounds()), :cell(child)), is_nearer)
+        }
+      }
+    }
+  }
+
+  best
+}
+
+fn is_nearer(a: (Distance, Lead), b: (Distance, Lead)) -> Bool { a.0.is_less_than(b.0) }
 
 // The zones whose bounds meet the region.
 fn Zones.meeting(self, region: Region) -> List<Zone> {

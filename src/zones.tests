@@ -56,3 +56,36 @@ test "a commit finds any zone that the new shape overlaps" {
     }
   }
 }
+
+test "every point of a random map has the nearest border that the model says" {
+  var rng = random.new(6)
+  for _ in 0..10 {
+    map = random_map(edit rng)
+    zones = committed(map)
+    for point in all_points() + [Point { x: 500, y: 3 }, Point { x: -70, y: -90 }] {
+      border = zones.nearest_border(point) else panic("the map isn't empty")
+      (name, distance) = model.nearest(map, point)
+      expect (point, "{border.zone}") == (point, name)
+      expect (border.distance.to_float() - distance).abs() < 1e-9
+      expect (model.distance_to_segment(border.edge.start, border.edge.end, point) - distance).abs()
+        < 1e-9
+    }
+  }
+}
+
+test "of two borders that a float can't tell apart, the nearer wins" {
+  // The point is 999,999,990 from z1. Its distance from z0 is more by 0.0000000005.
+  zones = committed([
+    model.rings_of("999999990 1 1000000000 1 1000000000 9"),
+    model.rings_of("-999999990 0 -1000000000 1 -1000000000 9"),
+  ])
+  expect zones.nearest_border(Point { x: 0, y: 0 })?.zone == "z1"
+}
+
+test "the nearest border is found from the far corner of the grid" {
+  zones = committed([
+    model.rings_of("-1000000000 -1000000000 1000000000 -1000000000 -1000000000 1000000000"),
+  ])
+  border = zones.nearest_border(Point { x: 1_000_000_000, y: 1_000_000_000 })
+  expect border?.distance.whole == some(i128(2_000_000_000_000_000_000))
+}

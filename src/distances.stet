@@ -1,0 +1,47 @@
+// Exact distances. Floats can't tell two long borders apart when both are far away, so a distance
+// is kept as its square, which is a fraction.
+import ./bounds { Bounds }
+import ./edges { Edge }
+import ./grid { Point }
+
+// The square is whole + remainder / denominator. As a single fraction, comparing two would
+// overflow.
+pub data Distance { whole: i128, remainder: Int = 0, denominator: Int = 1 }
+  where whole >= 0 and 0 <= remainder < denominator
+
+pub fn Distance.is_less_than(self, other: Distance) -> Bool {
+  if @whole != other.whole { return @whole < other.whole }
+  i128(@remainder) * other.denominator < i128(other.remainder) * @denominator
+}
+
+// Only for showing.
+pub fn Distance.to_float(self) -> F64 { (F64(@whole) + F64(@remainder) / F64(@denominator)).sqrt() }
+
+pub fn to_bounds(point: Point, bounds: Bounds) -> Distance {
+  dx = i128(max(max(bounds.left - point.x, point.x - bounds.right), 0))
+  dy = i128(max(max(bounds.bottom - point.y, point.y - bounds.top), 0))
+  Distance { whole: dx * dx + dy * dy }
+}
+
+pub fn to_edge(point: Point, edge: Edge) -> Distance {
+  along = dot(edge.start, edge.end, point)
+  squared_length = dot(edge.start, edge.end, edge.end)
+  if along <= 0 {
+    return Distance { whole: dot(point, edge.start, edge.start) }
+  }
+
+  if along >= squared_length { return Distance { whole: dot(point, edge.end, edge.end) } }
+
+  // The point is beside the edge, at the height of a parallelogram with this area.
+  area = i128(edge.side(point))
+  Distance {
+    whole: area * area / squared_length,
+    remainder: Int(area * area % squared_length),
+    denominator: squared_length,
+  }
+}
+
+// The dot product of the ways from `origin` to `a` and to `b`.
+fn dot(origin: Point, a: Point, b: Point) -> Int {
+  (a.x - origin.x) * (b.x - origin.x) + (a.y - origin.y) * (b.y - origin.y)
+}
