@@ -1,7 +1,10 @@
 // Carries out requests. A write gets its reply once it's on disk, and a read sees only what's
 // there.
 import cores
+import server/config
 import ./drafts { Draft }
+import ./names
+import ./previews { Kind, Move, Preview }
 import ./protocol { Request }
 import ./queries
 import ./refusal { Refusal }
@@ -9,7 +12,10 @@ import ./shapes { Shape }
 import ./state { change, database }
 
 // What a connection remembers between requests.
-pub type Session { draft: Draft? = none }
+pub type Session {
+  draft: Draft? = none,
+  preview: Frozen<Preview>? = none,  // always of the draft as it is now
+}
 
 pub fn Session.new() -> Session { Session {} }
 
@@ -25,25 +31,54 @@ pub fn Session.run(edit self, request: Request) -> Text {
     }
     :draw(name, outline, holes) => {
       edit draft = @draft else fail Refusal.no_session
+      check_memory()
       shape = compute(() => Frozen.of(Shape(outline, holes)))
       draft.draw(name, shape, is_on_map: database.state().zones.has(name))
+      @preview = none
     }
     :drop(name) => {
       edit draft = @draft else fail Refusal.no_session
       draft.drop(name, is_on_map: database.state().zones.has(name))
+      @preview = none
+    }
+    :preview => return @make_preview()
+    :page(offset, count) => {
+      if @draft is none { fail Refusal.no_session }
+      preview = @preview else fail Refusal.no_preview
+      return queries.listing(preview.page(offset, count).map(move => describe(move)))
     }
     :commit => {
       draft = @draft else fail Refusal.no_session
       change(state => state.zones.commit(draft))
-      @draft = none
+      self = Session()
     }
     :abort => {
       if @draft is none { fail Refusal.no_session }
-      @draft = none
+      self = Session()
     }
   }
 
   "OK"
+}
+
+fn Session.make_preview(edit self) -> Text {
+  draft = @draft else fail Refusal.no_session
+  check_memory()
+  latest = database.state()
+  preview = compute(() => Frozen.of(latest.preview(draft)))
+  @preview = preview
+  counts = Kind.all.map(kind => "{kind.name} {preview.count(kind)}")
+  "OK {preview.moves.size} {counts.join(" ")}"
+}
+
+fn describe(move: Move) -> Text {
+  zones = "{names.or_dash(move.from)} {names.or_dash(move.to)}"
+  "{move.kind().name} {move.address.name} {move.address.point} {zones}"
+}
+
+// Drafts and previews are kept outside the store, which only watches its own growth.
+fn check_memory() {
+  if not config.has_memory_for_growth() { fail Refusal.unavailable }
 }
 
 // Does long work without holding up the other connections.

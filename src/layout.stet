@@ -4,7 +4,7 @@ import ./grid { Point }
 import ./names { Name }
 import ./refusal { Refusal }
 import ./shapes { Shape }
-import ./sweep { sweep }
+import ./sweep { Stop, sweep }
 
 pub data Zone { name: Name, shape: Frozen<Shape> }
 
@@ -13,9 +13,33 @@ pub fn holder(zones: [Zone], point: Point) -> Name? {
   zones.filter(zone => zone.shape.covers(point)).min_by(zone => zone.name[..])?.name
 }
 
+// The `holder` of each point. It takes one sweep, so it's fast even if the zones have many corners.
+// The zones mustn't overlap.
+pub fn holders(zones: [Zone], points: [Point]) -> List<Name?> {
+  require points.is_sorted()
+
+  by_name = zones.sorted_by(zone => zone.name[..])
+  var found = List<Name?>()
+  sweep(all_edges(by_name), points, stop => {
+    while points.get(found.size) == stop.point {
+      found.push(first_owner(stop).map(owner => by_name[owner].name))
+    }
+  })
+
+  found
+}
+
+// The position of the first zone that covers a stop's point.
+fn first_owner(stop: Stop) -> Size? {
+  on_border = (stop.arriving + stop.leaving).map(edge => edge.owner).min()
+  if on_border is not none { return on_border }
+  below = try stop.below
+  if below.has_inside_above { below.owner } else { none }
+}
+
 // Fails with the names of two zones whose interiors overlap, if there are any.
 pub fn check_no_overlap(zones: [Zone]) {
-  sweep(all_edges(zones), stop => {
+  sweep(all_edges(zones), [], stop => {
     // Each shape's own edges take turns and don't cross, so a clash is between two zones.
     if stop.clash() is some((lower, upper)) {
       (a, b) = (zones[lower.owner].name, zones[upper.owner].name)

@@ -168,3 +168,34 @@ test "the nearest border is found from inside a zone or outside it" {
     expect send("bo", "NEAREST 21 -1") == "OK east 1.414 10 0 20 0"
   })
 }
+
+// ## Previews
+
+test "a preview pages through the addresses that would be stranded, lost or gained" {
+  with_server(() => {
+    draw_west_and_east()
+    expect send("owner", "REGISTER a 1 5 b 12 5 c 10 5 d 22 5 e 15 5 f 5 5 g 90 5") == "OK"
+    begin("ann", "DRAW west {strip(2, 15)}\nDRAW east {strip(15, 25)}")
+    expect send("ann", "PREVIEW") == "OK 4 stranded 1 lost 2 gained 1"
+    expect send("ann", "PAGE 0 2") == "OK 2\nstranded a 1 5 west -\nlost b 12 5 east west"
+
+    // The later pages go on from the earlier ones, whatever has changed since.
+    expect send("owner", "UNREGISTER a") == "OK"
+    expect send("ann", "PAGE 2 5") == "OK 2\nlost c 10 5 east west\ngained d 22 5 - east"
+    expect send("ann", "PAGE 4 5\nPAGE 99 5") == "OK 0\nOK 0"
+    expect send("ann", "PREVIEW\nCOMMIT\nADDRESS c")
+      == "OK 3 stranded 0 lost 2 gained 1\nOK\nOK 10 5 west"
+  })
+}
+
+test "a preview needs a draft that fits, and is forgotten when the draft is edited" {
+  with_server(() => {
+    draw_west_and_east()
+    expect send("ann", "PREVIEW\nPAGE 0 1") == "ERR no_session\nERR no_session"
+    begin("ann", "DRAW west {strip(0, 11)}")
+    expect send("ann", "PREVIEW\nPAGE 0 1") == "ERR overlap east west\nERR no_preview"
+    expect send("ann", "DROP east\nPREVIEW") == "OK\nOK 0 stranded 0 lost 0 gained 0"
+    expect send("ann", "{each("DROP west", "DRAW west {strip(0, 1)}")}\nPAGE 0 1")
+      == "OK\nERR no_preview"
+  })
+}

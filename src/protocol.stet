@@ -20,6 +20,8 @@ pub type Request =
   | begin
   | draw(name: Name, outline: Ring, holes: List<Ring>)
   | drop(Name)
+  | preview
+  | page(offset: Size, count: Size)
   | commit
   | abort
 
@@ -40,6 +42,8 @@ pub fn parse(line: [u8]) -> Request {
     "BEGIN" => alone(:begin, arguments)
     "DRAW" => parse_draw(arguments)
     "DROP" => :drop(only_name(arguments))
+    "PREVIEW" => alone(:preview, arguments)
+    "PAGE" => parse_page(arguments)
     "COMMIT" => alone(:commit, arguments)
     "ABORT" => alone(:abort, arguments)
     else => fail Refusal.unknown
@@ -84,4 +88,11 @@ fn parse_draw(words: [Str]) -> Request {
   Limit.zone_corners.check(rings.sum(ring => ring.size))
   outline = rings.remove(0)
   :draw(name, outline, holes: rings)
+}
+
+fn parse_page(words: [Str]) -> Request {
+  [offset, count] =
+    words.map(word => Size.of(parse_int(word)) else fail Refusal.syntax) else fail Refusal.syntax
+  Limit.page_size.check(count)
+  :page(offset, count)
 }

@@ -24,4 +24,4 @@ pub fn run(state: State, query: Query) -> Text {
 }
 
 // "OK n", and then the n lines.
-fn listing(lines: [Text]) -> Text { (["OK {lines.size}"] + lines).join("\n") }
+pub fn listing(lines: [Text]) -> Text { (["OK {lines.size}"] + lines).join("\n") }

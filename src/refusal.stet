@@ -12,6 +12,7 @@ pub type Refusal =
   | conflict(Name)       // Someone else has changed this zone since the session began.
   | no_session           // The command needs a BEGIN first.
   | in_session           // A session is already open.
+  | no_preview           // There has been no PREVIEW since the draft was last edited.
   | unavailable          // The server is too busy, or is short of memory or disk.
   | limit(Limit)
 
@@ -20,6 +21,7 @@ pub table Limit   | max: Int {
   line_bytes      | 4 << 20
   batch_addresses | 10_000
   addresses       | 1_000_000
+  page_size       | 10_000
   zone_corners    | 100_000
   draft_zones     | 10_000
   draft_corners   | 500_000
@@ -43,6 +45,7 @@ pub fn Refusal.reply(self) -> Text {
     :conflict(zone) => "ERR conflict {zone}"
     :no_session => "ERR no_session"
     :in_session => "ERR in_session"
+    :no_preview => "ERR no_preview"
     :unavailable => "ERR unavailable"
     :limit(limit) => "ERR limit {limit.name} {limit.max}"
   }

@@ -56,7 +56,7 @@ fn simple_ring(corners: [Point], is_hole: Bool) -> Ring {
   if ring.size < 3 { fail Refusal.short }
 
   // A ring that never meets itself has just one way into each corner and one way out.
-  sweep(ring_edges(ring, 0), stop => {
+  sweep(ring_edges(ring, 0), [], stop => {
     if stop.arriving.size + stop.leaving.size != 2 or stop.has_crossing() { fail Refusal.crossing }
   })
 
@@ -71,7 +71,7 @@ fn is_clockwise(ring: [Point]) -> Bool {
 }
 
 fn check_holes(shape: Shape) {
-  sweep(shape.edges(0), stop => {
+  sweep(shape.edges(0), [], stop => {
     if stop.is_inside_out() or stop.clash() is not none { fail Refusal.hole }
   })
 }

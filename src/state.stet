@@ -3,6 +3,9 @@ import server/rules
 import server/saved_state
 import server/store
 import ./addresses { Addresses }
+import ./drafts { Draft }
+import ./layout
+import ./previews { Preview }
 import ./refusal { Refusal }
 import ./zones { Zones }
 
@@ -12,6 +15,14 @@ pub State is store.Tables
 
 pub State is saved_state.Stored {
   fn rules(_before: State, _after: State, edit _tx: saved_state.Tx) {}
+}
+
+// Fails if the draft doesn't fit the map, since zones that overlap wouldn't say who has an address.
+pub fn State.preview(self, draft: Draft) -> Preview {
+  plan = @zones.plan(draft)
+  nearby = @addresses.within(plan.region)
+  points = nearby.map(address => address.point)
+  Preview(nearby, layout.holders(plan.before, points), layout.holders(plan.after, points))
 }
 
 pub const database = saved_state.Database<State>.new()

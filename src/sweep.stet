@@ -16,9 +16,10 @@ pub data Stop {
   leaving: List<Edge>,   // the edges that start at it, or pass through it, from the bottom up
 }
 
-// Visits each end of an edge, once and in order. The stops are right until two edges cross.
-pub fn sweep<E>(take edges: List<Edge>, visit: fn(Stop) fails E) fails E {
-  var points = edges.map(edge => edge.start) + edges.map(edge => edge.end)
+// Visits each point that's an end of an edge or one of `extra`, once and in order. The stops are
+// right until two edges cross.
+pub fn sweep<E>(take edges: List<Edge>, extra: [Point], visit: fn(Stop) fails E) fails E {
+  var points = edges.map(edge => edge.start) + edges.map(edge => edge.end) + extra
   points.sort_by_int(point => point.rank())
   points.dedup()
   edges.sort_by_int(edge => edge.start.rank())

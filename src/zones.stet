@@ -123,7 +123,7 @@ fn Zones.open(self, cell: Cell) -> (List<Zone>, List<Cell>) {
 
 // If this fails, discard the change.
 pub fn Zones.commit(edit self, draft: Draft) {
-  @check(draft)
+  _ = @plan(draft)
   @revision += 1
   for name, zone_edit in draft.edits {
     @corners -= @shape_of(name)?.corners() else 0
@@ -139,12 +139,24 @@ pub fn Zones.commit(edit self, draft: Draft) {
   Limit.map_corners.check(@corners)
 }
 
-fn Zones.check(self, draft: Draft) {
+// What a draft would do to the map. Nothing outside the region would change.
+pub data Plan {
+  region: Region,
+  before: List<Zone>,  // the zones that are in or near the region
+  after: List<Zone>,
+}
+
+// Fails if the draft doesn't fit this map.
+pub fn Zones.plan(self, draft: Draft) -> Plan {
   for name, zone_edit in draft.edits {
     if draft.conflicts(zone_edit, @rows.get(name)?.revision) { fail Refusal.conflict(name) }
   }
 
-  layout.check_no_overlap(draft.applied_to(@meeting(@region_of(draft))))
+  region = @region_of(draft)
+  before = @meeting(region)
+  after = draft.applied_to(before)
+  layout.check_no_overlap(after)
+  Plan { region, before, after }
 }
 
 // A region that covers every zone of the draft, both as it is and as it would be.

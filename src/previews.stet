@@ -1,0 +1,39 @@
+// The addresses whose zone a draft would change.
+import ./addresses { Address }
+import ./names { Name }
+
+// In the order that a preview lists them, worst first.
+pub type Kind =
+  | stranded  // It would be left in no zone.
+  | lost      // Its zone would lose it to another.
+  | gained    // It's in no zone, and would be in one.
+
+pub data Move { address: Address, from: Name?, to: Name? } where from != to
+
+pub fn Move.kind(self) -> Kind {
+  if @to is none { :stranded } else if @from is none { :gained } else { :lost }
+}
+
+// It's worked out whole, so that its pages agree with each other whatever happens between them.
+pub data Preview { moves: List<Move> }
+
+// `before` and `after` have each address's zone, at that address's position.
+pub fn Preview.new(addresses: [Address], before: [Name?], after: [Name?]) -> Preview {
+  require before.size == addresses.size and after.size == addresses.size
+
+  var moves = List<Move>()
+  for i, address in addresses {
+    if before[i] != after[i] { moves.push(Move { address, from: before[i], to: after[i] }) }
+  }
+
+  moves.sort_by(move => (Int(move.kind()), move.address.name[..]))
+  Preview { moves }
+}
+
+pub fn Preview.count(self, kind: Kind) -> Size { @moves.count(move => move.kind() == kind) }
+
+// The page is short, or empty, if the list ends first.
+pub fn Preview.page(self, offset: Size, count: Size) -> [Move] {
+  if offset >= @moves.size { return [] }
+  @moves[offset..].first_items(count)
+}
