@@ -52,6 +52,12 @@ pub fn Session.run(edit self, request: Request) -> Text {
       change(state => state.zones.commit(draft))
       self = Session()
     }
+    :commit_previewed => {
+      draft = @draft else fail Refusal.no_session
+      shown = @preview else fail Refusal.no_preview
+      change(state => state.commit_previewed(draft, shown))
+      self = Session()
+    }
     :abort => {
       if @draft is none { fail Refusal.no_session }
       self = Session()

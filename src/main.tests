@@ -199,3 +199,19 @@ test "a preview needs a draft that fits, and is forgotten when the draft is edit
       == "OK\nERR no_preview"
   })
 }
+
+test "COMMIT PREVIEWED is refused if the commit would differ from the preview, and only then" {
+  with_server(() => {
+    draw_west_and_east()
+    begin("ann", "DRAW west {strip(5, 10)}")
+    expect send("ann", "COMMIT PREVIEWED\nPREVIEW")
+      == "ERR no_preview\nOK 0 stranded 0 lost 0 gained 0"
+    expect send("bo", "REGISTER new 1 1") == "OK"
+    expect send("ann", "COMMIT PREVIEWED\nADDRESS new") == "ERR stale\nOK 1 1 west"
+
+    expect send("ann", "PREVIEW") == "OK 1 stranded 1 lost 0 gained 0"
+    expect send("bo", "REGISTER unaffected 7 7") == "OK"
+    commit("DRAW east {strip(10, 30)}")
+    expect send("ann", "COMMIT PREVIEWED\nADDRESS new") == "OK\nOK 1 1 -"
+  })
+}

@@ -23,6 +23,7 @@ pub type Request =
   | preview
   | page(offset: Size, count: Size)
   | commit
+  | commit_previewed
   | abort
 
 pub fn parse(line: [u8]) -> Request {
@@ -44,7 +45,10 @@ pub fn parse(line: [u8]) -> Request {
     "DROP" => :drop(only_name(arguments))
     "PREVIEW" => alone(:preview, arguments)
     "PAGE" => parse_page(arguments)
-    "COMMIT" => alone(:commit, arguments)
+    "COMMIT" => match arguments {
+      [word] if word.equals_no_case_ascii("PREVIEWED") => :commit_previewed
+      else => alone(:commit, arguments)
+    }
     "ABORT" => alone(:abort, arguments)
     else => fail Refusal.unknown
   }

@@ -13,6 +13,7 @@ pub type Refusal =
   | no_session           // The command needs a BEGIN first.
   | in_session           // A session is already open.
   | no_preview           // There has been no PREVIEW since the draft was last edited.
+  | stale                // The draft would no longer do what its preview listed.
   | unavailable          // The server is too busy, or is short of memory or disk.
   | limit(Limit)
 
@@ -46,6 +47,7 @@ pub fn Refusal.reply(self) -> Text {
     :no_session => "ERR no_session"
     :in_session => "ERR in_session"
     :no_preview => "ERR no_preview"
+    :stale => "ERR stale"
     :unavailable => "ERR unavailable"
     :limit(limit) => "ERR limit {limit.name} {limit.max}"
   }

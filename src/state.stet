@@ -25,6 +25,13 @@ pub fn State.preview(self, draft: Draft) -> Preview {
   Preview(nearby, layout.holders(plan.before, points), layout.holders(plan.after, points))
 }
 
+// Commits only if that moves exactly the addresses that `shown` lists. If this fails, discard the
+// change.
+pub fn State.commit_previewed(edit self, draft: Draft, shown: Preview) {
+  if @preview(draft) != shown { fail Refusal.stale }
+  @zones.commit(draft)
+}
+
 pub const database = saved_state.Database<State>.new()
 
 // Runs `apply` on a copy of the latest State, and waits until its edits are on disk. If it fails,
