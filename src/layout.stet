@@ -21,9 +21,9 @@ pub fn holders(zones: [Zone], points: [Point]) -> List<Name?> {
   by_name = zones.sorted_by(zone => zone.name[..])
   var found = List<Name?>()
   sweep(all_edges(by_name), points, stop => {
-    while points.get(found.size) == stop.point {
-      found.push(first_owner(stop).map(owner => by_name[owner].name))
-    }
+    if points.get(found.size) != stop.point { return }
+    name = first_owner(stop).map(owner => by_name[owner].name)
+    while points.get(found.size) == stop.point { found.push(name) }
   })
 
   found

@@ -20,7 +20,7 @@ pub type Refusal =
 // The sizes and quotas. SPEC.md gives none, so these are the server's own.
 pub table Limit   | max: Int {
   line_bytes      | 4 << 20
-  batch_addresses | 10_000
+  batch_addresses | 5_000
   addresses       | 1_000_000
   page_size       | 10_000
   zone_corners    | 100_000

@@ -4,6 +4,7 @@
 //
 // The line leans very slightly, so that it meets the points of one x from south to north. That's
 // the order of Points, and it means that an upright edge needs no special case.
+import ./column { BlockSize, Column }
 import ./edges { Edge }
 import ./grid { Point }
 
@@ -18,29 +19,30 @@ pub data Stop {
 
 // Visits each point that's an end of an edge or one of `extra`, once and in order. The stops are
 // right until two edges cross.
-pub fn sweep<E>(take edges: List<Edge>, extra: [Point], visit: fn(Stop) fails E) fails E {
+pub fn sweep<E>(
+  take edges: List<Edge>,
+  extra: [Point],
+  visit: fn(Stop) fails E,
+  block_size: BlockSize = 128,
+) fails E {
   var points = edges.map(edge => edge.start) + edges.map(edge => edge.end) + extra
   points.sort_by_int(point => point.rank())
   points.dedup()
   edges.sort_by_int(edge => edge.start.rank())
 
-  var column = List<Edge>(), started = 0
+  var column = Column(block_size), started = 0
   for point in points {
-    first = column.partition_point(edge => edge.side(point) > 0)
-    last = column.partition_point(edge => edge.side(point) >= 0)
-    arriving = copy column[first..last]
-    var leaving = arriving.filter(edge => edge.end != point)
-    while started < edges.size and edges[started].start == point {
-      leaving.push(edges[started])
-      started += 1
-    }
+    column.splice(point, (below, arriving, above) => {
+      var leaving = arriving.filter(edge => edge.end != point)
+      while started < edges.size and edges[started].start == point {
+        leaving.push(edges[started])
+        started += 1
+      }
 
-    leaving.sort_with((a, b) => leaves_below(a, b))
-    below = column.get(first - 1)
-    above = column.get(last)
-    column.remove_range(first, last)
-    for offset, edge in leaving { column.insert(first + offset, edge) }
-    visit(Stop { point, below, above, arriving, leaving })
+      leaving.sort_with((a, b) => leaves_below(a, b))
+      visit(Stop { point, below, above, arriving, leaving })
+      leaving
+    })
   }
 }
 
