@@ -9,11 +9,28 @@ pub data Border { zone: Name, edge: Edge, distance: Distance }
 
 // Of a zone's edges that are equally near, it's the first.
 pub fn nearest_of(zone: Zone, point: Point) -> Border {
+  claim result.zone == zone.name and result.distance == distances.to_edge(point, result.edge)
+  claim zone.shape.edges(0).has(result.edge)
+  claim every edge in zone.shape.edges(0) {
+    not distances.to_edge(point, edge).is_less_than(result.distance)
+  }
+
   edges = zone.shape.edges(0)
   var nearest = edges[0], least = distances.to_edge(point, nearest)
-  for edge in edges {
+  for at, edge in edges {
+    invariant edges.has(nearest) and least == distances.to_edge(point, nearest)
+    invariant every earlier in edges[..at] {
+      not distances.to_edge(point, earlier).is_less_than(least)
+    }
+
     distance = distances.to_edge(point, edge)
     if distance.is_less_than(least) {
+      prove every earlier in edges[..at] {
+        not distances.to_edge(point, earlier).is_less_than(distance)
+      } by {
+        distances.order_is_transitive(distance, least, distances.to_edge(point, earlier))
+      }
+
       nearest = edge
       least = distance
     }

@@ -11,6 +11,8 @@ pub fn Bounds.of_point(point: Point) -> Bounds {
 pub fn Bounds.around(points: [Point]) -> Bounds {
   require not points.is_empty()
 
+  claim every point in points { result.has(point) }
+
   var bounds = Bounds.of_point(points[0])
   for point in points { bounds = bounds.union(Bounds.of_point(point)) }
   bounds
@@ -33,11 +35,19 @@ pub fn Bounds.meets(self, other: Bounds) -> Bool {
   @left <= other.right and other.left <= @right and @bottom <= other.top and other.bottom <= @top
 }
 
+spec fn Bounds.encloses(self, other: Bounds) -> Bool {
+  @left <= other.left and other.right <= @right and @bottom <= other.bottom and other.top <= @top
+}
+
 // A part of the map, as strips from west to east that share no x.
 pub type Region { pub readonly strips: List<Bounds> }
 
 // The region may be larger than the parts, but never misses any of them.
 pub fn Region.covering(parts: [Bounds]) -> Region {
+  claim every part in parts {
+    any strip in result.strips { strip.encloses(part) }
+  }
+
   var strips = List<Bounds>()
   for part in parts.sorted_by(part => part.left) {
     if strips.last() is some(last) and part.left <= last.right {

@@ -1,5 +1,7 @@
 // Exact distances. Floats can't tell two long borders apart when both are far away, so a distance
 // is kept as its square, which is a fraction.
+part distance_proofs
+
 import ./bounds { Bounds }
 import ./edges { Edge }
 import ./grid { Point }
@@ -9,7 +11,11 @@ import ./grid { Point }
 pub data Distance { whole: i128, remainder: Int = 0, denominator: Int = 1 }
   where whole >= 0 and 0 <= remainder < denominator
 
+spec fn Distance.numerator(self) -> Int { @whole * @denominator + @remainder }
+
 pub fn Distance.is_less_than(self, other: Distance) -> Bool {
+  claim result == (@numerator() * other.denominator < other.numerator() * @denominator)
+
   if @whole != other.whole { return @whole < other.whole }
   i128(@remainder) * other.denominator < i128(other.remainder) * @denominator
 }
@@ -18,12 +24,14 @@ pub fn Distance.is_less_than(self, other: Distance) -> Bool {
 pub fn Distance.to_float(self) -> F64 { (F64(@whole) + F64(@remainder) / F64(@denominator)).sqrt() }
 
 pub fn to_bounds(point: Point, bounds: Bounds) -> Distance {
-  dx = i128(max(max(bounds.left - point.x, point.x - bounds.right), 0))
-  dy = i128(max(max(bounds.bottom - point.y, point.y - bounds.top), 0))
-  Distance { whole: dx * dx + dy * dy }
+  dx = max(max(bounds.left - point.x, point.x - bounds.right), 0)
+  dy = max(max(bounds.bottom - point.y, point.y - bounds.top), 0)
+  Distance { whole: square(dx) + square(dy) }
 }
 
 pub fn to_edge(point: Point, edge: Edge) -> Distance {
+  claim never panics
+
   along = dot(edge.start, edge.end, point)
   squared_length = dot(edge.start, edge.end, edge.end)
   if along <= 0 {
@@ -32,13 +40,22 @@ pub fn to_edge(point: Point, edge: Edge) -> Distance {
 
   if along >= squared_length { return Distance { whole: dot(point, edge.end, edge.end) } }
 
-  // The point is beside the edge, at the height of a parallelogram with this area.
-  area = i128(edge.side(point))
-  Distance {
-    whole: area * area / squared_length,
-    remainder: Int(area * area % squared_length),
-    denominator: squared_length,
-  }
+  // The point is beside the edge, at the height of a parallelogram whose area is its `side`.
+  fraction(square(edge.side(point)), squared_length)
+}
+
+fn square(number: Int) -> i128 {
+  claim result >= 0 and result == number * number
+
+  i128(number) * number
+}
+
+fn fraction(numerator: i128, denominator: Int) -> Distance {
+  require numerator >= 0, denominator > 0
+
+  claim result.numerator() == numerator and result.denominator == denominator
+
+  Distance { whole: numerator / denominator, remainder: Int(numerator % denominator), denominator }
 }
 
 // The dot product of the ways from `origin` to `a` and to `b`.

@@ -33,7 +33,18 @@ fn Edge.separates(self, other: Edge) -> Bool {
 }
 
 // Whether the point is on the edge, which includes its ends.
-pub fn Edge.has(self, point: Point) -> Bool { @start <= point <= @end and @side(point) == 0 }
+pub fn Edge.has(self, point: Point) -> Bool {
+  claim if @start < @end {
+    result
+      == (@side(point) == 0
+        and is_between(@start.x, point.x, @end.x)
+        and is_between(@start.y, point.y, @end.y))
+  }
+
+  @start <= point <= @end and @side(point) == 0
+}
+
+spec fn is_between(a: Int, middle: Int, b: Int) -> Bool { min(a, b) <= middle <= max(a, b) }
 
 // Whether the edge is met by going down from the point. Of two edges that join right under it, just
 // one counts if they go on in the same direction.

@@ -10,6 +10,13 @@ pub data Zone { name: Name, shape: Frozen<Shape> }
 
 // The zone that a point belongs to. A shared border goes to the name that comes first.
 pub fn holder(zones: [Zone], point: Point) -> Name? {
+  claim (result is none) == every zone in zones { not zone.shape.covers(point) }
+  claim if result is some(name) {
+    (any zone in zones { zone.name == name and zone.shape.covers(point) }) and every zone in zones {
+      if zone.shape.covers(point) { name <= zone.name }
+    }
+  }
+
   zones.filter(zone => zone.shape.covers(point)).min_by(zone => zone.name[..])?.name
 }
 

@@ -21,6 +21,23 @@ pub data Preview { moves: List<Move> }
 pub fn Preview.new(addresses: [Address], before: [Name?], after: [Name?]) -> Preview {
   require before.size == addresses.size and after.size == addresses.size
 
+  // An address is listed, with the right two zones, just if they differ.
+  claim every i, address in addresses {
+    if before[i] != after[i] {
+      any move in result.moves {
+        move.address == address and move.from == before[i] and move.to == after[i]
+      }
+    }
+  }
+
+  claim every move in result.moves {
+    any i in 0..addresses.size {
+      move.address == addresses[i] and move.from == before[i] and move.to == after[i]
+    }
+  }
+
+  claim result.moves.size == range_list(0, addresses.size).count(i => before[i] != after[i])
+
   var moves = List<Move>()
   for i, address in addresses {
     if before[i] != after[i] { moves.push(Move { address, from: before[i], to: after[i] }) }
@@ -34,6 +51,8 @@ pub fn Preview.count(self, kind: Kind) -> Size { @moves.count(move => move.kind(
 
 // The page is short, or empty, if the list ends first.
 pub fn Preview.page(self, offset: Size, count: Size) -> [Move] {
+  claim result == @moves[min(offset, @moves.size)..min(offset + count, @moves.size)]
+
   if offset >= @moves.size { return [] }
   @moves[offset..].first_items(count)
 }

@@ -123,9 +123,30 @@ fn Zones.open(self, cell: Cell) -> (List<Zone>, List<Cell>) {
 
 // If this fails, discard the change.
 pub fn Zones.commit(edit self, draft: Draft) {
+  claim if succeeds {
+    every name: Name {
+      match draft.edits.get(name) {
+        // What the draft drew or dropped is on the map, and didn't replace anyone's newer work.
+        some(zone_edit) => @rows.row(name)?.shape == zone_edit.shape
+          and ((old @rows).row(name)?.revision else draft.base) <= draft.base
+        none => @rows.row(name) == (old @rows).row(name)
+      }
+    }
+  }
+
+  claim if succeeds { layout.check_no_overlap returned _ }
+
   _ = @plan(draft)
   @revision += 1
   for name, zone_edit in draft.edits {
+    invariant every other: Name {
+      if draft.edits.get(other) is some(done) and not _rest.has(other) {
+        @rows.row(other)?.shape == done.shape
+      } else {
+        @rows.row(other) == (old @rows).row(other)
+      }
+    }
+
     @corners -= @shape_of(name)?.corners() else 0
     if zone_edit.shape is some(shape) {
       @corners += shape.corners()
@@ -148,6 +169,12 @@ pub data Plan {
 
 // Fails if the draft doesn't fit this map.
 pub fn Zones.plan(self, draft: Draft) -> Plan {
+  claim if succeeds {
+    every name, _ in draft.edits { (@rows.row(name)?.revision else draft.base) <= draft.base }
+  }
+
+  claim if succeeds { layout.check_no_overlap returned _ }
+
   for name, zone_edit in draft.edits {
     if draft.conflicts(zone_edit, @rows.get(name)?.revision) { fail Refusal.conflict(name) }
   }
