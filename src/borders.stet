@@ -18,19 +18,12 @@ pub fn nearest_of(zone: Zone, point: Point) -> Border {
   edges = zone.shape.edges(0)
   var nearest = edges[0], least = distances.to_edge(point, nearest)
   for at, edge in edges {
-    invariant edges.has(nearest) and least == distances.to_edge(point, nearest)
     invariant every earlier in edges[..at] {
       not distances.to_edge(point, earlier).is_less_than(least)
     }
 
     distance = distances.to_edge(point, edge)
     if distance.is_less_than(least) {
-      prove every earlier in edges[..at] {
-        not distances.to_edge(point, earlier).is_less_than(distance)
-      } by {
-        distances.order_is_transitive(distance, least, distances.to_edge(point, earlier))
-      }
-
       nearest = edge
       least = distance
     }

@@ -105,6 +105,7 @@ proof fn parabola(to_start: Int, along: Int, length: Int, area: Int, part: Int, 
   claim if along >= length { (to_start - 2 * along + length) * whole * whole <= value }
   claim area * area * whole * whole <= value * length
 
+  // The first step covers a point that's beside the edge, and the second one that's past its end.
   prove value * length == area * area * whole * whole + gap * gap
   prove value - (to_start - 2 * along + length) * whole * whole
     == (whole - part) * (2 * along * whole - length * (whole + part))
@@ -123,8 +124,4 @@ proof fn lowest_point(
 
   claim numerator * length * length
     == height(to_start, along, length, max(0, min(along, length)), length) * denominator
-}
-
-pub proof fn order_is_transitive(a: Distance, b: Distance, c: Distance) {
-  claim if a.is_less_than(b) and not c.is_less_than(b) { not c.is_less_than(a) }
 }

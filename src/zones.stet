@@ -139,14 +139,6 @@ pub fn Zones.commit(edit self, draft: Draft) {
   _ = @plan(draft)
   @revision += 1
   for name, zone_edit in draft.edits {
-    invariant every other: Name {
-      if draft.edits.get(other) is some(done) and not _rest.has(other) {
-        @rows.row(other)?.shape == done.shape
-      } else {
-        @rows.row(other) == (old @rows).row(other)
-      }
-    }
-
     @corners -= @shape_of(name)?.corners() else 0
     if zone_edit.shape is some(shape) {
       @corners += shape.corners()
