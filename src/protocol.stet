@@ -27,9 +27,9 @@ pub type Request =
   | abort
 
 pub fn parse(line: [u8]) -> Request {
-  text = line.utf8() else fail Refusal.unknown
+  text = line.utf8_lossy()
   words = text.words().list()
-  command = words.first() else fail Refusal.unknown
+  command = words.first() else fail Refusal.syntax
   arguments = words[1..]
   match command.upper_ascii() {
     "REGISTER" => :register(parse_addresses(arguments))

@@ -1,0 +1,54 @@
+fn verdict(line: Str) -> Text {
+  _ = parse(line) catch refusal { return refusal.reply() }
+  "OK"
+}
+
+test "a missing, extra or malformed argument is refused" {
+  line = each(
+    "",
+    "LOCATE 1",
+    "LOCATE 1 2 3",
+    "NEAREST -1000000001 0",
+    "NEAREST 99999999999999999999 0",
+    "REGISTER",
+    "ADDRESS é",
+    "ADDRESS {"a".repeat(65)}",
+    "DRAW",
+    "DRAW a 0 0 1 0 1",
+    "DRAW a 0 0 9 0 0 9 HOLE 1",
+    "PAGE 0",
+    "PAGE -1 5",
+    "PAGE 0 -5",
+    "ZONES a b",
+    "BEGIN now",
+    "COMMIT PREVIEW",
+  )
+  expect verdict(line) == "ERR syntax"
+}
+
+test "a name that isn't UTF-8 is a bad argument, and not another protocol" {
+  expect parse(concat(["ADDRESS a", [u8(0xff)]])) fails :syntax
+}
+
+test "a request may be at its limit, but not over it" {
+  expect verdict("LOCATE -1000000000 1000000000") == "OK"
+  expect verdict("ADDRESS {"a".repeat(64)}") == "OK"
+  expect verdict("PAGE 0 10000") == "OK"
+  expect verdict("PAGE 0 10001") == "ERR limit page_size 10000"
+  expect verdict("REGISTER{" a 1 1".repeat(5_000)}") == "OK"
+  expect verdict("REGISTER{" a 1 1".repeat(5_001)}") == "ERR limit batch_addresses 5000"
+}
+
+test "a DRAW with no corners has an empty outline" {
+  expect parse("DRAW a") == :draw("a", [], [])
+  expect parse("draw a hole") == :draw("a", [], [[]])
+}
+
+type Word = register | draw | page | commit | zones | nearest | hole | previewed
+
+test "no line panics" (words: List<(Word, Int?)>, tail: List<u8>) {
+  line =
+    words.map(((word, number)) => if number is some(n) { "{n}" } else { "{word.name}" }).join(" ")
+  _ = verdict(line)
+  _ = parse(concat([line, tail])) catch _ {}
+}
