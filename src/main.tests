@@ -113,6 +113,28 @@ test "a session doesn't undo what someone else did to the same zone" {
   })
 }
 
+test "a zone that someone drew after BEGIN isn't overwritten by a later DRAW" {
+  with_server(() => {
+    draw_west_and_east()
+    name = each("west", "new")
+    expect send("ann", "BEGIN") == "OK"
+    commit("DRAW {name} {strip(-9, -1)}")
+    expect send("ann", "DRAW {name} {strip(-9, -5)}\nCOMMIT") == "OK\nERR conflict {name}"
+    expect send("ann", "ABORT\nBEGIN\nDRAW {name} {strip(-9, -5)}\nCOMMIT") == "OK\nOK\nOK\nOK"
+  })
+}
+
+test "of sessions that redraw one zone at once, just one commits" {
+  with_server(() => {
+    draw_west_and_east()
+    for i in 0..3 { begin("editor-{i}", "DRAW west {strip(i, 10)}") }
+    replies = simulate(only: [], () => tasks.map_index(3, i => send("editor-{i}", "COMMIT")))
+    expect replies.sorted() == ["ERR conflict west", "ERR conflict west", "OK"]
+    winner = replies.find("OK") else panic("one of them is OK")
+    expect send("bo", "SHAPE west") == "OK {strip(winner, 10)}"
+  })
+}
+
 test "of sessions that commit at once, one gets the contested land and the others are refused" {
   with_server(() => {
     for i in 0..3 { begin("editor-{i}", "DRAW z{i} {strip(i, 10 + i)}") }

@@ -14,6 +14,7 @@ pub type State { pub addresses: Addresses = Addresses.new(), pub zones: Zones = 
 pub State is store.Tables
 
 pub State is saved_state.Stored {
+  // The tables are private to zones.stet and addresses.stet, which check each change to them.
   fn rules(_before: State, _after: State, edit _tx: saved_state.Tx) {}
 }
 

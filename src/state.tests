@@ -43,6 +43,8 @@ test "through many random sessions, each preview lists just what its commit chan
     preview = state.preview(draft)
     state.zones.commit(draft)
 
+    expect state.zones.corners == map.sum(rings => rings.sum(ring => ring.size))
+
     var expected = List<Move>()
     for i, address in all {
       after = model.holder(map, address.point)
