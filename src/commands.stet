@@ -1,6 +1,7 @@
 // Carries out requests. A write gets its reply once it's on disk, and a read sees only what's
 // there.
 import cores
+import tasks
 import server/config
 import ./drafts { Draft }
 import ./names
@@ -87,7 +88,8 @@ fn check_memory() {
   if not config.has_memory_for_growth() { fail Refusal.unavailable }
 }
 
-// Does long work without holding up the other connections.
+// Does long work without holding up the other connections. If memory runs out, only the work is
+// stopped, so the client keeps its draft.
 fn compute<T: Copy + Owned>(work: pure fn() -> T fails Refusal) -> T {
-  cores.compute(work) else fail Refusal.unavailable
+  tasks.isolated(() => cores.compute(work) else fail Refusal.unavailable)
 }

@@ -1,6 +1,7 @@
 // Handles one connection: it reads each line, and sends the reply.
 import error
 import net
+import tasks
 import server/listener
 import ./commands { Session }
 import ./protocol
@@ -22,6 +23,10 @@ pub fn handle_connection(edit connection: listener.Connection) {
         // The client may be speaking another protocol, so its later lines mustn't run as commands.
         Refusal(:unknown) => return connection.send("{Refusal.unknown.reply()}\n")
         Refusal(refusal) => refusal.reply()
+        tasks.StopReport(report) => {
+          Log.line("a request was stopped: {report}")
+          if report.reason is :panic { "ERR internal" } else { Refusal.unavailable.reply() }
+        }
         error.Error(failure) => {
           Log.line("can't save a change: {failure}")
           if failure.had_no_effect() { Refusal.unavailable.reply() } else { "ERR uncertain" }

@@ -12,11 +12,12 @@ PORT = int(os.environ["PORT"])
 
 
 class Server:
-    def __init__(self, folder):
+    def __init__(self, folder, **settings):
+        self.environment = os.environ | settings
         self.command = [os.environ["PROGRAM"], "--listen", f"127.0.0.1:{PORT}", "--data", folder]
 
     def __enter__(self):
-        self.process = subprocess.Popen(self.command, stdout=subprocess.PIPE)
+        self.process = subprocess.Popen(self.command, stdout=subprocess.PIPE, env=self.environment)
         assert self.process.stdout.readline().startswith(b"listening")
         return self
 
@@ -186,5 +187,22 @@ def many_corners():
         client.expect("DRAW long " + "1" * (4 << 20), "ERR limit line_bytes 4194304")
 
 
+def too_many_previews():
+    """Previews that don't fit in memory are refused, and their sessions stay open."""
+    with Server("crowded", STET_MEMORY=str(800 << 20)):
+        Client().register_a_million(lambda i: (i % 1000, i // 1000))
+        editors = [Client() for _ in range(6)]
+        for editor in editors:
+            editor.expect("BEGIN")
+            editor.expect("DRAW all -9 -9 9999 -9 -9 9999")
+
+        with concurrent.futures.ThreadPoolExecutor(len(editors)) as pool:
+            replies = set(pool.map(lambda editor: editor.ask("PREVIEW"), editors))
+        assert replies == {"OK 1000000 stranded 0 lost 0 gained 1000000", "ERR unavailable"}, replies
+        for editor in editors:
+            editor.expect("ABORT")
+
+
 many_zones()
 many_corners()
+too_many_previews()
