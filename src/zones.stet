@@ -134,6 +134,12 @@ pub fn Zones.commit(edit self, draft: Draft) {
     }
   }
 
+  // Every session that's already open will see what it drew as newer work.
+  claim if succeeds {
+    @revision > old @revision
+      and every name, _ in draft.edits { (@rows.row(name)?.revision else @revision) == @revision }
+  }
+
   claim if succeeds { layout.check_no_overlap returned _ }
 
   _ = @plan(draft)
