@@ -17,3 +17,15 @@ SPEC.md is a short brief. These are the choices that its owner is likeliest to w
 5. **My draft is private, and commits whole or not at all.** It never overwrites a zone that someone else redrew meanwhile.
 6. **The nearest border really is the nearest,** however close the runner-up is.
 7. **What was confirmed is kept,** even through a crash or a power failure.
+
+## Other rules
+- A ring may go either way round, and may repeat a corner straight away or at its end. SHAPE gives outlines counterclockwise and holes clockwise, without the repeats.
+- A hole may touch the outline or another hole at single points, even if that cuts the zone in two. Its rim belongs to the zone.
+- A zone has one outline, so a territory in separate parts needs a zone for each.
+- Zones in a draft may overlap until PREVIEW or COMMIT, so that a border can be moved one side at a time.
+- A refused DRAW doesn't stop a later COMMIT of the rest of the draft. So read each reply before you commit.
+- Lookups, ZONES and SHAPE show the committed map, even during a session. REGISTER and UNREGISTER take effect at once, and aren't part of a draft.
+- If someone drops a zone after your BEGIN but before you first DRAW it, your commit adds it as a new zone.
+- A tie for the nearest border goes to the zone whose name sorts first. The distance is rounded to three places only in the reply.
+- Several addresses may share a point. If a batch names an address twice, the last counts.
+- Commands and keywords ignore case, and names don't. Zones and addresses have separate names.
