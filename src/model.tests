@@ -4,7 +4,7 @@ import random
 import ./grid { Point }
 
 pub type Rings = List<List<Point>>
-type Segment = (Point, Point)
+pub type Segment = (Point, Point)
 
 // Reads rings as in "0 0 9 0 0 9, 1 1 2 1 1 2".
 pub fn rings_of(text: Str) -> Rings {
@@ -24,7 +24,7 @@ pub fn random_ring(edit rng: random.Rng, corners: Int, width: Int) -> List<Point
   ring
 }
 
-fn segments(rings: [List<Point>]) -> List<Segment> {
+pub fn segments(rings: [List<Point>]) -> List<Segment> {
   rings.flat_map(ring => List.filled_by(ring.size, i => (ring[i], ring[(i + 1) % ring.size])))
 }
 

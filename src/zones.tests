@@ -1,5 +1,6 @@
 import random
 import ./model { Rings }
+import ./wide
 
 fn shape_of(rings: Rings) -> Frozen<Shape> {
   Frozen.of(Shape(rings[0], rings[1..]) catch _ { panic("not a valid shape") })
@@ -88,4 +89,87 @@ test "the nearest border is found from the far corner of the grid" {
   ])
   border = zones.nearest_border(Point { x: 1_000_000_000, y: 1_000_000_000 })
   expect border?.distance.whole == some(i128(2_000_000_000_000_000_000))
+}
+
+// ## Huge zones among tiny ones
+
+test "anywhere on the grid, a point is in the zone that the model says" {
+  var rng = random.new(10), held = 0
+  for _ in 0..20 {
+    map = wide.random_map(edit rng, 60)
+    zones = committed(map)
+    for _ in 0..200 {
+      point = wide.random_point(edit rng, map)
+      expected = wide.holder(map, point)
+      expect (point, zones.holder(point).map(name => "{name}")) == (point, expected)
+      if expected is not none { held += 1 }
+    }
+  }
+
+  expect 1_000 < held < 3_500
+}
+
+test "anywhere on the grid, the nearest border is exactly the model's" {
+  var rng = random.new(11)
+  for _ in 0..15 {
+    map = wide.random_map(edit rng, 50)
+    zones = committed(map)
+    for _ in 0..80 {
+      point = wide.random_point(edit rng, map)
+      Border { zone, edge, distance } =
+        zones.nearest_border(point) else panic("the map isn't empty")
+      (number, least) = wide.nearest(map, point)
+      expect (point, "{zone}") == (point, "z{number}")
+      expect model.segments(map[number])
+        .any(((a, b)) => (min(a, b), max(a, b)) == (edge.start, edge.end))
+      expect wide.distance((edge.start, edge.end), point).compare(least) == 0
+
+      over = distance.whole * distance.denominator + distance.remainder
+      expect wide.Squared { over, under: distance.denominator }.compare(least) == 0
+    }
+  }
+}
+
+test "anywhere on the grid, a commit is refused just if a new shape overlaps a zone" {
+  var rng = random.new(12), accepted = 0
+  for _ in 0..15 {
+    map = wide.random_map(edit rng, 50)
+    zones = committed(map)
+    for _ in 0..100 {
+      // One or two shapes are drawn, each as a new zone or in place of one.
+      var draft = Draft(zones.revision)
+      var wanted = map + List.filled(10, Rings())
+      var drawn = List<Int>()
+      for _ in 0..1 + rng.below(2) {
+        i = rng.below(wanted.size)
+        wanted[i] = wide.random_shape(edit rng, map)
+        draft.draw("z{i}", shape_of(wanted[i]), is_on_map: i < map.size)
+        drawn.push(i)
+      }
+
+      var overlaps = List<Text>()
+      for i in drawn {
+        for j, other in wanted {
+          if i != j and wide.do_overlap(wanted[i], other) {
+            overlaps.push("ERR overlap {["z{i}", "z{j}"].sorted().join(" ")}")
+          }
+        }
+      }
+
+      if overlaps.is_empty() {
+        expect verdict(zones, draft) == "OK"
+        accepted += 1
+      } else {
+        expect overlaps.has(verdict(zones, draft))
+      }
+    }
+  }
+
+  expect 200 < accepted < 1_300
+}
+
+fn verdict(zones: Zones, draft: Draft) -> Text {
+  var changed = copy zones
+  changed.commit(draft) catch refusal { return refusal.reply() }
+  "OK"
 }
