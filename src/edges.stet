@@ -1,7 +1,7 @@
 // One straight piece of a border.
 must not panic
 
-import ./grid { Point }
+import ./grid { Coordinate, Point }
 
 // An edge starts at whichever of its ends comes first, so two zones that share one describe it the
 // same way. "Above" is to the left on the way from its start to its end, which for an upright edge
@@ -27,6 +27,17 @@ pub fn Edge.side(self, point: Point) -> Int { grid.side(@start, @end, point) }
 
 // Whether each edge passes from one side of the other to the other side. Touching isn't crossing.
 pub fn Edge.crosses(self, other: Edge) -> Bool { @separates(other) and other.separates(self) }
+
+// Where two edges that cross meet, or none if that's between the points of the grid.
+pub fn Edge.crossing_point(self, other: Edge) -> Point? {
+  from = i128(other.side(@start))
+  change = from - other.side(@end)
+  if change == 0 { return none }
+  x = try Coordinate.of(@start.x + from * (@end.x - @start.x) / change)
+  y = try Coordinate.of(@start.y + from * (@end.y - @start.y) / change)
+  point = Point { x, y }
+  if @side(point) == 0 and other.side(point) == 0 { point } else { none }
+}
 
 fn Edge.separates(self, other: Edge) -> Bool {
   @side(other.start).sign() * @side(other.end).sign() < 0

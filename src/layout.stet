@@ -46,9 +46,16 @@ fn first_owner(stop: Stop) -> Size? {
 
 // Fails with the names of two zones whose interiors overlap, if there are any.
 pub fn check_no_overlap(zones: [Zone]) {
+  // Where a hole touches an edge, the zone has no width, so another can cross it without
+  // overlapping.
+  var pinches = Set<Point>()
+  for zone in zones {
+    for hole in zone.shape.rings[1..] { pinches.extend(hole) }
+  }
+
   sweep(all_edges(zones), [], stop => {
     // Each shape's own edges take turns and don't cross, so a clash is between two zones.
-    if stop.clash() is some((lower, upper)) {
+    if stop.clash(pinches) is some((lower, upper)) {
       (a, b) = (zones[lower.owner].name, zones[upper.owner].name)
       fail if a < b { Refusal.overlap(a, b) } else { Refusal.overlap(b, a) }
     }

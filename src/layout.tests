@@ -40,6 +40,53 @@ test "zones overlap even if no edges cross" {
   expect verdict([rings_of(ring_road), rings_of(other)]) == "ERR overlap z0 z1"
 }
 
+// Each zone's hole cuts it in two at (5, 0) and (5, 10), and the outlines cross just there.
+const pinched = "0 0 10 0 10 10 0 10, 5 0 8 5 5 10 2 5"
+const threaded = "5 -5 5 15 -5 15 -5 -5, 5 0 4 5 5 10 -1 11 -1 -1"
+
+// A turn, a flip or a shear changes the order in which the sweep meets things, and no verdict.
+fn skewed(text: Str, by: [Int; 4]) -> Rings {
+  rings_of(text).map(ring => {
+    ring.map(p => Point { x: by[0] * p.x + by[1] * p.y, y: by[2] * p.x + by[3] * p.y })
+  })
+}
+
+test "outlines may cross where holes pinch both zones to a point" {
+  by = [each(-1, 0, 1), each(-1, 0, 2), each(-1, 0, 1), each(-2, 0, 1)]
+  if by[0] * by[3] == by[1] * by[2] { return }
+
+  map = [skewed(pinched, by), skewed(threaded, by)]
+  expect not model.do_overlap(map[0], map[1])
+  expect verdict(map) == "OK"
+
+  points = List.filled_by(61 * 61, i => Point { x: i / 61 - 30, y: i % 61 - 30 })
+  expect holders(zones_of(map), points).map(name => names.or_dash(name))
+    == points.map(point => model.holder(map, point) else "-")
+}
+
+test "zones that are pinched by random holes are refused just when the model finds an overlap" {
+  var rng = random.new(15), accepted = 0, refused = 0
+  for _ in 0..1_500 {
+    // One corner of a hole moves a little, which may be one of the two that pinch.
+    var map = [rings_of(pinched), rings_of(threaded)]
+    edit hole = map[rng.below(2)][1]
+    edit corner = hole[rng.below(hole.size)]
+    corner.x += rng.below(7) - 3
+    corner.y += rng.below(5) - 2
+    if not map.all(rings => model.is_simple(rings[1]) and model.holes_fit(rings)) { continue }
+
+    if model.do_overlap(map[0], map[1]) {
+      expect (map, verdict(map)) == (map, "ERR overlap z0 z1")
+      refused += 1
+    } else {
+      expect (map, verdict(map)) == (map, "OK")
+      accepted += 1
+    }
+  }
+
+  expect accepted > 100 and refused > 100
+}
+
 test "the thinnest sliver is an overlap, at the ends of the grid" {
   lower = rings_of("-1000000000 -1000000000 1000000000 -1000000000 1000000000 999999999")
   touching = rings_of("-1000000000 -1000000000 1000000000 999999999 0 1000000000")

@@ -71,7 +71,8 @@ fn is_clockwise(ring: [Point]) -> Bool {
 }
 
 fn check_holes(shape: Shape) {
+  pinches = Set<Point>()  // One shape's rings may not cross anywhere.
   sweep(shape.edges(0), [], stop => {
-    if stop.is_inside_out() or stop.clash() is not none { fail Refusal.hole }
+    if stop.is_inside_out() or stop.clash(pinches) is not none { fail Refusal.hole }
   })
 }

@@ -18,7 +18,7 @@ pub data Stop {
 }
 
 // Visits each point that's an end of an edge or one of `extra`, once and in order. The stops are
-// right until two edges cross.
+// right until two edges cross at any other point.
 pub fn sweep<E>(
   take edges: List<Edge>,
   extra: [Point],
@@ -71,10 +71,12 @@ pub fn Stop.has_crossing(self) -> Bool {
 }
 
 // Going up the line, edges have to take turns to enter and leave an inside. Returns two that don't,
-// or that cross.
-pub fn Stop.clash(self) -> (Edge, Edge)? {
+// or that cross anywhere but at one of `pinches`. Those have to be points that the sweep stops at.
+pub fn Stop.clash(self, pinches: Set<Point>) -> (Edge, Edge)? {
   @find_neighbors((lower, upper) => {
-    lower.has_inside_above == upper.has_inside_above or lower.crosses(upper)
+    lower.has_inside_above == upper.has_inside_above
+      or (lower.crosses(upper)
+        and not (lower.crossing_point(upper) is some(point) and pinches.has(point)))
   })
 }
 
