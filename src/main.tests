@@ -1,6 +1,8 @@
 // These tests run the real main on a simulated network, disk and clock.
+import random
 import tasks
 import server/scenarios { close, power_loss, set_disk_fault, start, write_bytes }
+import ./plain_server { Action, Strip }
 
 with scenarios
 
@@ -159,6 +161,16 @@ test "whatever fails, a commit happens whole or not at all, and a confirmed one 
   })
 }
 
+test "whatever fails, a batch of addresses is saved whole or not at all, and a confirmed one is kept" {
+  with_server(() => {
+    expect send("ann", "REGISTER a 1 1") == "OK"
+    reply = simulate(() => send("ann", "REGISTER a 2 2 b 3 3"))
+
+    points = send("bo", "ADDRESS a\nADDRESS b")
+    expect points == "OK 2 2 -\nOK 3 3 -" or (points == "OK 1 1 -\nERR missing" and reply != "OK")
+  })
+}
+
 // ## Lookups
 
 test "a shared border belongs to one zone from end to end, after a restart too" {
@@ -235,5 +247,72 @@ test "COMMIT PREVIEWED is refused if the commit would differ from the preview, a
     expect send("bo", "REGISTER unaffected 7 7") == "OK"
     commit("DRAW east {strip(10, 30)}")
     expect send("ann", "COMMIT PREVIEWED\nADDRESS new") == "OK\nOK 1 1 -"
+  })
+}
+
+test "an address that's registered during a previewed commit either stops it or comes after it" {
+  with_server(() => {
+    draw_west_and_east()
+    begin("ann", "DROP west")
+    expect send("ann", "PREVIEW") == "OK 0 stranded 0 lost 0 gained 0"
+    requests = [("ann", "COMMIT PREVIEWED"), ("bo", "REGISTER new 1 1\nADDRESS new")]
+    replies =
+      simulate(only: [], () => tasks.map(requests, ((client, lines)) => send(client, lines)))
+
+    // If Bo saw the address in the zone, then a commit would strand it unseen.
+    expect replies == ["OK", "OK\nOK 1 1 -"] or replies == ["ERR stale", "OK\nOK 1 1 west"]
+  })
+}
+
+// ## Against a plain server
+
+// With so few zones, addresses and places, the clients keep getting in each other's way.
+fn random_action(edit rng: random.Rng) -> Action {
+  zone = "z{rng.below(4)}"
+  address = "a{rng.below(8)}"
+  left = rng.below(12)
+  match rng.below(32) {
+    0 => :begin
+    1..=5 => :draw(zone, Strip { left, right: left + 1 + rng.below(4) })
+    6..=7 => :drop(zone)
+    8..=13 => :preview
+    14..=15 => :page
+    16 => :commit
+    17..=20 => :commit_previewed
+    21..=22 => :abort
+    23..=27 => :register(address, left)
+    28 => :unregister(address)
+    29 => :address(address)
+    30 => :shape(zone)
+    else => :status
+  }
+}
+
+test "clients that take turns get a plain server's replies, through disconnections and power cuts" {
+  set_time_limit(120s)
+
+  seed = each(0..3)
+  with_server(() => {
+    var rng = random.new(u64(seed)), model = plain_server.Server(), refusals = Set<Text>()
+    for step in 0..3_000 {
+      client = "client-{step / 400}-{rng.below(3)}"  // They connect again after each power cut.
+      is_idle = not model.sessions.has(client)
+      action = if is_idle and rng.below(2) == 0 { Action.begin } else { random_action(edit rng) }
+      reply = send(client, action.line())
+      expect model.run(client, action).has(reply)
+      if reply.words().list() is ["ERR", reason, ..] { refusals.add(reason) }
+
+      if step % 400 == 399 {
+        power_loss()
+        start([])
+        model.sessions.clear()
+      } else if step % 70 == 0 {
+        close(client)
+        model.sessions.swap_remove(client)
+      }
+    }
+
+    expect refusals.keys().sorted()
+      == ["conflict", "in_session", "missing", "no_preview", "no_session", "overlap", "stale"]
   })
 }

@@ -1,0 +1,182 @@
+// The protocol's rules as README.md and NOTES.md give them, for a map whose zones are strips from
+// y = 0 to 10 and whose addresses are at y = 5. It shares no code with the server's.
+//
+// A client's reply is worked out from the committed map and its own session alone, so a server that
+// agrees with this gives away nothing about anyone else's draft.
+
+pub data Strip { left: Int, right: Int }
+
+pub Strip is Shown {
+  fn text(self) -> Text { "{@left} 0 {@right} 0 {@right} 10 {@left} 10" }
+}
+
+pub type Action =
+  | begin
+  | draw(Text, Strip)
+  | drop(Text)
+  | preview
+  | page
+  | commit
+  | commit_previewed
+  | abort
+  | register(Text, Int)
+  | unregister(Text)
+  | address(Text)
+  | shape(Text)
+  | status
+
+pub fn Action.line(self) -> Text {
+  match self {
+    :begin => "BEGIN"
+    :draw(zone, strip) => "DRAW {zone} {strip}"
+    :drop(zone) => "DROP {zone}"
+    :preview => "PREVIEW"
+    :page => "PAGE 0 99"
+    :commit => "COMMIT"
+    :commit_previewed => "COMMIT PREVIEWED"
+    :abort => "ABORT"
+    :register(name, x) => "REGISTER {name} {x} 5"
+    :unregister(name) => "UNREGISTER {name}"
+    :address(name) => "ADDRESS {name}"
+    :shape(zone) => "SHAPE {zone}"
+    :status => "STATUS"
+  }
+}
+
+pub type Session {
+  edits: Map<Text, Strip?> = Map(),
+  found_on_map: Set<Text> = Set(),  // the zones that were there when it first edited them
+  drawn_since: Set<Text> = Set(),   // the zones that others have drawn since it began
+  preview: List<Text>? = none,
+}
+
+pub type Server {
+  zones: Map<Text, Strip> = Map(),
+  addresses: Map<Text, Int> = Map(),
+  pub sessions: Map<Text, Session> = Map(),  // by client
+}
+
+pub fn Server.new() -> Server { Server {} }
+
+// Returns the replies that are right. There's only a choice if a draft has several faults.
+pub fn Server.run(edit self, client: Str, action: Action) -> List<Text> {
+  match action {
+    :status => return ["OK zones {@zones.size} addresses {@addresses.size}"]
+    :shape(zone) => return [@zones.get(zone).map(strip => "OK {strip}") else "ERR missing"]
+    :address(name) => {
+      x = @addresses.get(name) else return ["ERR missing"]
+      return ["OK {x} 5 {holder(@zones, x)}"]
+    }
+    :register(name, x) => @addresses[name] = x
+    :unregister(name) => if @addresses.swap_remove(name) is none { return ["ERR missing"] }
+    :begin => {
+      if @sessions.has(client) { return ["ERR in_session"] }
+      @sessions[client] = Session {}
+    }
+    :abort => if @sessions.swap_remove(client) is none { return ["ERR no_session"] }
+    :draw(zone, strip) => return [@change_draft(client, zone, strip)]
+    :drop(zone) => return [@change_draft(client, zone, none)]
+    :preview => return @preview(client)
+    :page => {
+      session = @sessions.get(client) else return ["ERR no_session"]
+      lines = session.preview else return ["ERR no_preview"]
+      return [(["OK {lines.size}"] + lines).join("\n")]
+    }
+    :commit => return @commit(client, as_previewed: false)
+    :commit_previewed => return @commit(client, as_previewed: true)
+  }
+
+  ["OK"]
+}
+
+fn holder(zones: Map<Text, Strip>, x: Int) -> Text {
+  zones.keys().sorted().first_where(name => zones[name].left <= x <= zones[name].right) else "-"
+}
+
+fn Server.redrawn(self, session: Session) -> Map<Text, Strip> {
+  var zones = copy @zones
+  for name, strip in session.edits {
+    if strip is some(drawn) { zones[name] = drawn } else { zones.swap_remove(name) }
+  }
+
+  zones
+}
+
+fn Server.change_draft(edit self, client: Str, zone: Str, strip: Strip?) -> Text {
+  var session = @sessions.get(client) else return "ERR no_session"
+  if strip is none and not @redrawn(session).has(zone) { return "ERR missing" }
+  if not session.edits.has(zone) and @zones.has(zone) { session.found_on_map.add(zone) }
+  session.edits[zone] = strip
+
+  // To drop a zone that the session added is to take that back.
+  if strip is none and not session.found_on_map.has(zone) { session.edits.swap_remove(zone) }
+  session.preview = none
+  @sessions[client] = session
+  "OK"
+}
+
+fn Server.faults(self, session: Session) -> List<Text> {
+  conflicts = session.edits.keys().filter(name => {
+    if @zones.has(name) { session.drawn_since.has(name) } else { session.found_on_map.has(name) }
+  })
+
+  if not conflicts.is_empty() { return conflicts.map(name => "ERR conflict {name}") }
+
+  zones = @redrawn(session)
+  var overlaps = List<Text>()
+  for a, west in zones {
+    for b, east in zones {
+      if a < b and west.left < east.right and east.left < west.right {
+        overlaps.push("ERR overlap {a} {b}")
+      }
+    }
+  }
+
+  overlaps
+}
+
+fn Server.moves(self, session: Session) -> List<Text> {
+  var stranded = List<Text>(), lost = List<Text>(), gained = List<Text>()
+  for name in @addresses.keys().sorted() {
+    x = @addresses[name]
+    (from, to) = (holder(@zones, x), holder(@redrawn(session), x))
+    if from == to { continue }
+    line = "{name} {x} 5 {from} {to}"
+    if from == "-" {
+      gained.push("gained {line}")
+    } else if to == "-" {
+      stranded.push("stranded {line}")
+    } else {
+      lost.push("lost {line}")
+    }
+  }
+
+  stranded + lost + gained
+}
+
+fn Server.preview(edit self, client: Str) -> List<Text> {
+  session = @sessions.get(client) else return ["ERR no_session"]
+  faults = @faults(session)
+  if not faults.is_empty() { return faults }
+
+  lines = @moves(session)
+  @sessions[client].preview = lines
+  counts = ["stranded", "lost", "gained"].map(
+    kind => "{kind} {lines.count(line => line.starts_with(kind))}"
+  )
+  ["OK {lines.size} {counts.join(" ")}"]
+}
+
+fn Server.commit(edit self, client: Str, as_previewed: Bool) -> List<Text> {
+  session = @sessions.get(client) else return ["ERR no_session"]
+  if as_previewed and session.preview is none { return ["ERR no_preview"] }
+  faults = @faults(session)
+  if not faults.is_empty() { return faults }
+  if as_previewed and session.preview != @moves(session) { return ["ERR stale"] }
+
+  @zones = @redrawn(session)
+  drawn = session.edits.keys().filter(name => @zones.has(name))
+  @sessions.swap_remove(client)
+  for other in @sessions.keys() { @sessions[other].drawn_since.extend(drawn) }
+  ["OK"]
+}
