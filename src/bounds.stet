@@ -1,5 +1,5 @@
 // Upright rectangles, for ruling out what's too far away to matter.
-import ./grid { Point }
+import ./grid { Point, max_coordinate }
 
 // It includes its sides.
 pub data Bounds { left: Int, bottom: Int, right: Int, top: Int }
@@ -11,7 +11,7 @@ pub fn Bounds.of_point(point: Point) -> Bounds {
 pub fn Bounds.around(points: [Point]) -> Bounds {
   require not points.is_empty()
 
-  claim every point in points { result.has(point) }
+  claim result.is_on_grid() and every point in points { result.has(point) }
 
   var bounds = Bounds.of_point(points[0])
   for point in points { bounds = bounds.union(Bounds.of_point(point)) }
@@ -35,21 +35,55 @@ pub fn Bounds.meets(self, other: Bounds) -> Bool {
   @left <= other.right and other.left <= @right and @bottom <= other.top and other.bottom <= @top
 }
 
-spec fn Bounds.encloses(self, other: Bounds) -> Bool {
+pub fn Bounds.is_on_grid(self) -> Bool {
+  -max_coordinate <= @left <= @right <= max_coordinate
+    and -max_coordinate <= @bottom <= @top <= max_coordinate
+}
+
+pub spec fn Bounds.encloses(self, other: Bounds) -> Bool {
   @left <= other.left and other.right <= @right and @bottom <= other.bottom and other.top <= @top
 }
 
 // A part of the map, as strips from west to east that share no x.
 pub type Region { pub readonly strips: List<Bounds> }
+  claim every strip in @strips { strip.is_on_grid() }
+  claim are_apart(@strips)
+
+spec fn are_apart(strips: [Bounds]) -> Bool {
+  every i in 0..strips.size {
+    every j in 0..i { strips[j].right < strips[i].left }
+  }
+}
+
+pub spec fn Region.has(self, point: Point) -> Bool {
+  any strip in @strips { strip.has(point) }
+}
+
+// What `meets` finds by a binary search.
+pub spec fn Region.touches(self, bounds: Bounds) -> Bool {
+  any strip in @strips { strip.meets(bounds) }
+}
 
 // The region may be larger than the parts, but never misses any of them.
 pub fn Region.covering(parts: [Bounds]) -> Region {
+  proved require every part in parts { part.is_on_grid() }
+
   claim every part in parts {
     any strip in result.strips { strip.encloses(part) }
   }
 
   var strips = List<Bounds>()
-  for part in parts.sorted_by(part => part.left) {
+  from_west = parts.sorted_by(part => part.left)
+  for at, part in from_west {
+    invariant are_apart(strips)
+    invariant every strip in strips {
+      strip.is_on_grid() and every later in from_west[at..] { strip.left <= later.left }
+    }
+
+    invariant every done in from_west[..at] {
+      any strip in strips { strip.encloses(done) }
+    }
+
     if strips.last() is some(last) and part.left <= last.right {
       strips[strips.size - 1] = last.union(part)
     } else {
@@ -61,6 +95,8 @@ pub fn Region.covering(parts: [Bounds]) -> Region {
 }
 
 pub fn Region.meets(self, bounds: Bounds) -> Bool {
+  claim result == @touches(bounds)
+
   first = @strips.partition_point(strip => strip.right < bounds.left)
   end = @strips.partition_point(strip => strip.left <= bounds.right)
   @strips[first..end].any(strip => strip.meets(bounds))

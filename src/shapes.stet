@@ -12,6 +12,10 @@ pub type Ring = List<Point>
 // The first ring is the outline, and goes counterclockwise. The rest are holes, and go clockwise.
 // So the inside is always on the left.
 pub type Shape { pub readonly rings: List<Ring>, pub readonly bounds: Bounds }
+  claim @bounds.is_on_grid()
+  claim every ring in @rings {
+    every corner in ring { @bounds.has(corner) }
+  }
 
 pub Shape is store.Row
 
@@ -27,7 +31,7 @@ pub Shape is Shown {
 pub fn Shape.new(outline: [Point], holes: [Ring]) -> Shape {
   var rings =
     [simple_ring(outline, is_hole: false)] + holes.map(hole => simple_ring(hole, is_hole: true))
-  shape = Shape { rings, bounds: Bounds.around(rings[0]) }
+  shape = Shape { rings, bounds: Bounds.around(rings.flat_map(ring => ring)) }
   if not holes.is_empty() { check_holes(shape) }
   shape
 }
@@ -35,6 +39,8 @@ pub fn Shape.new(outline: [Point], holes: [Ring]) -> Shape {
 pub fn Shape.corners(self) -> Int { @rings.sum(ring => ring.size) }
 
 pub fn Shape.edges(self, owner: Size) -> List<Edge> {
+  claim every edge in result { @bounds.has(edge.start) and @bounds.has(edge.end) }
+
   @rings.flat_map(ring => ring_edges(ring, owner))
 }
 
