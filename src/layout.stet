@@ -8,6 +8,12 @@ import ./sweep { Stop, sweep }
 
 pub data Zone { name: Name, shape: Frozen<Shape> }
 
+pub spec fn have_distinct_names(zones: [Zone]) -> Bool {
+  every i in 0..zones.size {
+    every j in 0..i { zones[i].name != zones[j].name }
+  }
+}
+
 // The zone that a point belongs to. A shared border goes to the name that comes first.
 pub fn holder(zones: [Zone], point: Point) -> Name? {
   claim (result is none) == every zone in zones { not zone.shape.covers(point) }

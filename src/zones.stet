@@ -1,4 +1,6 @@
 // The committed map. Only `Zones.commit` changes it.
+part search_proofs
+
 import server/store
 import ./borders { Border }
 import ./bounds { Bounds, Region }
@@ -23,7 +25,12 @@ data RowIndexes { cell: store.Index<CellKey> }
 
 RowIndexes is store.Indexes<Name, Row> {
   fn add_keys(edit self, _name: Name, row: Row) {
-    for cell in cells.covering(row.shape.bounds) { @cell.add(cell.key()) }
+    // With a loop here, a proof wouldn't know which rows are in a range of the index.
+    keys = cells.covering(row.shape.bounds)
+    @cell.add(keys[0])
+    @cell.add(keys[1])
+    @cell.add(keys[2])
+    @cell.add(keys[3])
   }
 }
 
@@ -47,9 +54,24 @@ pub fn Zones.names_after(self, name: Name?, count: Int) -> List<Name> {
   @rows.all().after(name).limit(count).keys()
 }
 
+// Whether the map has this name with this shape.
+pub spec fn Zones.includes(self, zone: Zone) -> Bool { @rows.row(zone.name)?.shape == zone.shape }
+
+// Whether a point belongs to this zone, or to none, going by every zone on the map.
+pub spec fn Zones.gives(self, point: Point, holder: Name?) -> Bool {
+  (every zone: Zone {
+    if @includes(zone) and zone.shape.covers(point) { holder is some(name) and name <= zone.name }
+  })
+    and (holder is none or any zone: Zone {
+      @includes(zone) and zone.shape.covers(point) and holder == zone.name
+    })
+}
+
 // ## Searching
 
 pub fn Zones.holder(self, point: Point) -> Name? {
+  claim @gives(point, result)
+
   layout.holder(@meeting(Region.covering([Bounds.of_point(point)])), point)
 }
 
@@ -89,12 +111,47 @@ fn is_nearer(a: (Distance, Lead), b: (Distance, Lead)) -> Bool { a.0.is_less_tha
 
 // The zones whose bounds meet the region.
 fn Zones.meeting(self, region: Region) -> List<Zone> {
+  claim every zone in result { @includes(zone) and region.touches(zone.shape.bounds) }
+  claim every zone: Zone {
+    if @includes(zone) and region.touches(zone.shape.bounds) { result.has(zone) }
+  }
+
+  claim layout.have_distinct_names(result)
+
   var found = Map<Name, Zone>(), pending: List<Cell> = [cells.root]
+  proof root_leads_to_all(self, region)
   while pending.pop() is some(cell) {
+    invariant every name, zone in found {
+      zone.name == name and @includes(zone) and region.touches(zone.shape.bounds)
+    }
+
+    invariant every zone: Zone {
+      if @includes(zone) and region.touches(zone.shape.bounds) {
+        found.has(zone.name) or any waiting in pending { @leads_to(waiting, zone, region) }
+      }
+    }
+
+    proof if not region.touches(cell.bounds()) { leads_nowhere(self, cell, region) }
     if not region.meets(cell.bounds()) { continue }
     (zones, children) = @open(cell)
-    for zone in zones {
+    spec before = found
+    for at, zone in zones {
+      invariant every name, _ in before { found.has(name) }
+      invariant every name, kept in found {
+        kept.name == name and @includes(kept) and region.touches(kept.shape.bounds)
+      }
+
+      invariant every done in zones[..at] {
+        if region.touches(done.shape.bounds) { found.has(done.name) }
+      }
+
       if region.meets(zone.shape.bounds) { found[zone.name] = zone }
+    }
+
+    prove every zone: Zone {
+      if @leads_to(cell, zone, region) {
+        zones.has(zone) or any child in children { @leads_to(child, zone, region) }
+      }
     }
 
     pending.extend(children)
@@ -105,18 +162,60 @@ fn Zones.meeting(self, region: Region) -> List<Zone> {
 
 // Returns some of the zones that are filed in or inside a cell, and the cells that have the rest.
 fn Zones.open(self, cell: Cell) -> (List<Zone>, List<Cell>) {
-  inside = @rows
-    .all_by(it => it.cell)
-    .from(cell.key())
-    .through(cell.last_key())
-    .limit(few_zones + 1)
-    .map(row => Zone { name: row.key(), shape: row.value().shape })
-  if inside.size <= few_zones { return (inside, []) }
+  claim every zone in result.0 { @includes(zone) }
+  claim every zone: Zone {
+    every home: Cell {
+      if @files(zone, home) and cell.holds(home) {
+        result.0.has(zone) or any child in result.1 { child.holds(home) }
+      }
+    }
+  }
 
-  own = @rows
-    .all_with_key(it => it.cell, cell.key())
-    .map(row => Zone { name: row.key(), shape: row.value().shape })
-  (own, cell.children())
+  prove every home: Cell {
+    if cell.holds(home) { cell.key() <= home.key() and home.key() <= cell.last_key() }
+  } by {
+    cells.holding_encloses(cell, home)
+  }
+
+  inside = @filed_between(cell.key(), cell.last_key(), few_zones + 1)
+  if inside.size <= few_zones { return (inside, []) }
+  (@filed_under(cell.key()), cell.children())
+}
+
+// The zones that are filed under a range of keys, or the first `limit` of them.
+fn Zones.filed_between(self, first: CellKey, last: CellKey, limit: Size) -> List<Zone> {
+  claim every zone in result { @includes(zone) }
+  claim if result.size < limit {
+    every zone: Zone {
+      if @includes(zone) and cells.covering(zone.shape.bounds).any(key => first <= key <= last) {
+        result.has(zone)
+      }
+    }
+  }
+
+  rows = @rows.all_by(it => it.cell).from(first).through(last).limit(limit).to_list()
+  prove if rows.size < limit {
+    every name: Name {
+      if @rows.row(name) is some(row)
+          and cells.covering(row.shape.bounds).any(key => first <= key <= last) {
+        rows.map(entry => entry.0).has(name)
+      }
+    }
+  }
+
+  rows.map(((name, row)) => Zone { name, shape: row.shape })
+}
+
+fn Zones.filed_under(self, key: CellKey) -> List<Zone> {
+  claim every zone in result { @includes(zone) }
+  claim every zone: Zone {
+    if @includes(zone) and cells.covering(zone.shape.bounds).has(key) { result.has(zone) }
+  }
+
+  @rows
+    .all_with_key(it => it.cell, key)
+    .to_list()
+    .map(((name, row)) => Zone { name, shape: row.shape })
 }
 
 // ## Committing

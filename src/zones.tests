@@ -91,6 +91,11 @@ test "the nearest border is found from the far corner of the grid" {
   expect border?.distance.whole == some(i128(2_000_000_000_000_000_000))
 }
 
+test "a zone whose corners share a cell is in the index once" {
+  zones = committed([model.rings_of("0 0 1 0 0 1"), model.rings_of("3 0 5 0 3 1")])
+  expect zones.rows.all_by(it => it.cell).keys().sorted() == ["z0", "z1", "z1"]
+}
+
 // ## Huge zones among tiny ones
 
 test "anywhere on the grid, a point is in the zone that the model says" {
