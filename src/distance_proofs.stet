@@ -125,3 +125,77 @@ proof fn lowest_point(
   claim numerator * length * length
     == height(to_start, along, length, max(0, min(along, length)), length) * denominator
 }
+
+// No edge inside some bounds is nearer than they are, so a search may skip bounds that are too far.
+pub proof fn bounds_are_no_further(point: Point, bounds: Bounds, edge: Edge) {
+  require bounds.has(edge.start), bounds.has(edge.end)
+
+  claim squared_gap(point, bounds) <= to_edge(point, edge).whole
+
+  distance = to_edge(point, edge)
+  gap_x = gap(point.x, bounds.left, bounds.right)
+  gap_y = gap(point.y, bounds.bottom, bounds.top)
+  if edge.start == edge.end {
+    stays_clear(point.x, edge.start.x, edge.end.x, bounds.left, bounds.right, 0, 1)
+    stays_clear(point.y, edge.start.y, edge.end.y, bounds.bottom, bounds.top, 0, 1)
+  } else {
+    whole = dot(edge.start, edge.end, edge.end)
+    part = max(0, min(dot(edge.start, edge.end, point), whole))
+    a_point_is_as_near(point, edge)
+    stays_clear(point.x, edge.start.x, edge.end.x, bounds.left, bounds.right, part, whole)
+    stays_clear(point.y, edge.start.y, edge.end.y, bounds.bottom, bounds.top, part, whole)
+    prove squared_gap(point, bounds) * whole * whole <= scaled_square(point, edge, part, whole)
+    scales_down(
+      squared_gap(point, bounds),
+      scaled_square(point, edge, part, whole),
+      whole,
+      distance,
+    )
+  }
+}
+
+// Along one axis, no point from `start` to `end` is nearer than the range that has them both.
+proof fn stays_clear(at: Int, start: Int, end: Int, low: Int, high: Int, part: Int, whole: Int) {
+  require low <= start <= high, low <= end <= high, 0 <= part <= whole
+
+  spec offset = (start - at) * whole + (end - start) * part
+  spec least = gap(at, low, high)
+
+  claim least * least * whole * whole <= offset * offset
+
+  prove offset == (start - at) * (whole - part) + (end - at) * part
+  prove if at < low { offset >= least * whole }
+  prove if at > high { -offset >= least * whole }
+  if at < low { square_keeps_order(least * whole, offset) }
+  if at > high { square_keeps_order(least * whole, -offset) }
+}
+
+proof fn square_keeps_order(a: Int, b: Int) {
+  require 0 <= a <= b
+
+  claim a * a <= b * b
+}
+
+proof fn scales_down(least: Int, scaled: Int, whole: Int, distance: Distance) {
+  require whole > 0, least * whole * whole <= scaled
+  require distance.numerator() * whole * whole == scaled * distance.denominator
+
+  claim least <= distance.whole
+
+  prove least * distance.denominator * whole * whole <= distance.numerator() * whole * whole
+  prove least * distance.denominator <= distance.numerator()
+}
+
+pub proof fn larger_bounds_are_no_further(point: Point, outer: Bounds, inner: Bounds) {
+  require outer.encloses(inner)
+
+  claim squared_gap(point, outer) <= squared_gap(point, inner)
+
+  square_keeps_order(gap(point.x, outer.left, outer.right), gap(point.x, inner.left, inner.right))
+  square_keeps_order(gap(point.y, outer.bottom, outer.top), gap(point.y, inner.bottom, inner.top))
+}
+
+// So whatever beats the best so far beats all that that one has beaten.
+pub proof fn order_is_transitive(a: Distance, b: Distance, c: Distance) {
+  claim if a.is_less_than(c) { a.is_less_than(b) or b.is_less_than(c) }
+}

@@ -23,7 +23,21 @@ pub fn Distance.is_less_than(self, other: Distance) -> Bool {
 // Only for showing.
 pub fn Distance.to_float(self) -> F64 { (F64(@whole) + F64(@remainder) / F64(@denominator)).sqrt() }
 
+// The square of the distance to the nearest point of the bounds.
+pub spec fn squared_gap(point: Point, bounds: Bounds) -> Int {
+  gap(point.x, bounds.left, bounds.right) * gap(point.x, bounds.left, bounds.right)
+    + gap(point.y, bounds.bottom, bounds.top) * gap(point.y, bounds.bottom, bounds.top)
+}
+
+spec fn gap(at: Int, low: Int, high: Int) -> Int {
+  claim result >= 0
+
+  max(max(low - at, at - high), 0)
+}
+
 pub fn to_bounds(point: Point, bounds: Bounds) -> Distance {
+  claim result.whole == squared_gap(point, bounds) and result.remainder == 0
+
   dx = max(max(bounds.left - point.x, point.x - bounds.right), 0)
   dy = max(max(bounds.bottom - point.y, point.y - bounds.top), 0)
   Distance { whole: square(dx) + square(dy) }

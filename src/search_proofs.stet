@@ -42,3 +42,101 @@ proof fn leads_nowhere(zones: Zones, cell: Cell, region: Region) {
 
   claim every zone: Zone { not zones.leads_to(cell, zone, region) }
 }
+
+// Whether the zone is filed in or inside the cell, under one that's no further than its bounds.
+spec fn Zones.stands_for(self, cell: Cell, zone: Zone, point: Point) -> Bool {
+  any home: Cell {
+    @files(zone, home)
+      and cell.holds(home)
+      and distances.squared_gap(point, home.bounds())
+        <= distances.squared_gap(point, zone.shape.bounds)
+  }
+}
+
+proof fn root_stands_for_all(zones: Zones, point: Point) {
+  claim every zone: Zone {
+    if zones.includes(zone) { zones.stands_for(cells.root, zone, point) }
+  } by {
+    Bounds { left, bottom, right, top } = zone.shape.bounds
+    nearest = Point { x: min(max(point.x, left), right), y: min(max(point.y, bottom), top) }
+    is_filed_at(zones, zone, nearest)
+    prove distances.squared_gap(point, Bounds.of_point(nearest))
+      == distances.squared_gap(point, zone.shape.bounds)
+    prove every home: Cell {
+      if home.bounds().has(nearest) {
+        distances.squared_gap(point, home.bounds())
+          <= distances.squared_gap(point, Bounds.of_point(nearest))
+      }
+    } by {
+      distances.larger_bounds_are_no_further(point, home.bounds(), Bounds.of_point(nearest))
+    }
+  }
+}
+
+// Why the search may stop once its best border is nearer than all its leads.
+proof fn rest_are_too_far(zones: Zones, leads: Leads, best: Border, at_least: Distance) {
+  spec point = leads.point
+
+  require best.distance.is_less_than(at_least), at_least.remainder == 0
+  require every lead: Lead {
+    if leads.has(lead) {
+      at_least.whole <= distances.squared_gap(point, lead.bounds())
+    }
+  }
+
+  claim every zone: Zone {
+    if leads.has(:zone(zone)) or any cell: Cell {
+      leads.has(:cell(cell)) and zones.stands_for(cell, zone, point)
+    } {
+      best.rules_out(zone, point)
+    }
+  } by {
+    prove every cell: Cell {
+      if zones.stands_for(cell, zone, point) {
+        distances.squared_gap(point, cell.bounds())
+          <= distances.squared_gap(point, zone.shape.bounds)
+      }
+    } by {
+      prove every home: Cell {
+        if cell.holds(home) {
+          distances.squared_gap(point, cell.bounds()) <= distances.squared_gap(point, home.bounds())
+        }
+      } by {
+        cells.holding_encloses(cell, home)
+        distances.larger_bounds_are_no_further(point, cell.bounds(), home.bounds())
+      }
+    }
+
+    is_too_far(zone, point, best)
+  }
+}
+
+proof fn is_too_far(zone: Zone, point: Point, best: Border) {
+  require best.distance.whole < distances.squared_gap(point, zone.shape.bounds)
+
+  claim best.rules_out(zone, point)
+
+  prove every edge: Edge {
+    if zone.shape.has_edge(edge, 0) { best.distance.whole < distances.to_edge(point, edge).whole }
+  } by {
+    distances.bounds_are_no_further(point, zone.shape.bounds, edge)
+  }
+}
+
+proof fn winner_rules_out_more(winner: Border, loser: Border, point: Point) {
+  claim if winner.is_as_good_as(loser.zone, loser.distance) {
+    every zone: Zone {
+      if loser.rules_out(zone, point) { winner.rules_out(zone, point) }
+    }
+  } by {
+    prove every distance: Distance {
+      every name: Name {
+        if loser.is_as_good_as(name, distance) { winner.is_as_good_as(name, distance) }
+      }
+    } by {
+      distances.order_is_transitive(distance, loser.distance, winner.distance)
+      distances.order_is_transitive(winner.distance, distance, loser.distance)
+      distances.order_is_transitive(loser.distance, winner.distance, distance)
+    }
+  }
+}

@@ -38,8 +38,17 @@ pub fn Shape.new(outline: [Point], holes: [Ring]) -> Shape {
 
 pub fn Shape.corners(self) -> Int { @rings.sum(ring => ring.size) }
 
+// Whether the edge joins a corner of one of the rings to the next.
+pub spec fn Shape.has_edge(self, edge: Edge, owner: Size) -> Bool {
+  any ring in @rings {
+    any i in 0..ring.size {
+      edge == Edge.of_ring(ring[i], ring[(i + 1) % ring.size], owner)
+    }
+  }
+}
+
 pub fn Shape.edges(self, owner: Size) -> List<Edge> {
-  claim every edge in result { @bounds.has(edge.start) and @bounds.has(edge.end) }
+  claim every edge: Edge { result.has(edge) == @has_edge(edge, owner) }
 
   @rings.flat_map(ring => ring_edges(ring, owner))
 }

@@ -7,8 +7,10 @@ import ./bounds { Bounds, Region }
 import ./cells { Cell, CellKey }
 import ./distances { Distance }
 import ./drafts { Draft, Revision }
+import ./edges { Edge }
 import ./grid { Point }
 import ./layout { Zone }
+import ./leads { Lead, Leads }
 import ./names { Name }
 import ./refusal { Limit, Refusal }
 import ./shapes { Shape }
@@ -75,39 +77,129 @@ pub fn Zones.holder(self, point: Point) -> Name? {
   layout.holder(@meeting(Region.covering([Bounds.of_point(point)])), point)
 }
 
-// What's still to be searched, and the least distance that anything in it can have.
-type Lead = cell(Cell) | zone(Zone)
-type Leads = Heap<(Distance, Lead)>
-
 // Returns none if the map is empty.
 pub fn Zones.nearest_border(self, point: Point) -> Border? {
-  var best: Border? = none, seen = Set<Name>(), leads = Leads()
-  leads.push((Distance { whole: 0 }, :cell(cells.root)), is_nearer)
-  while leads.pop(is_nearer) is some((at_least, lead)) {
-    if best is some(border) and border.distance.is_less_than(at_least) { break }
+  claim if result is some(border) {
+    any zone: Zone { @includes(zone) and border.is_of(zone, point) }
+  }
+
+  claim every zone: Zone {
+    if @includes(zone) { result is some(border) and border.rules_out(zone, point) }
+  }
+
+  var best: Border? = none, seen = Set<Name>(), leads = Leads(point)
+  leads.push(:cell(cells.root))
+  proof root_stands_for_all(self, point)
+  prove leads.has(:cell(cells.root))
+  loop {
+    invariant leads.point == point
+    invariant if best is some(border) {
+      any zone: Zone { @includes(zone) and border.is_of(zone, point) }
+    }
+
+    invariant every zone: Zone {
+      if leads.has(:zone(zone)) { @includes(zone) }
+    }
+
+    invariant every zone: Zone {
+      if @includes(zone) {
+        (best is some(border) and border.rules_out(zone, point))
+          or leads.has(:zone(zone))
+          or (not seen.has(zone.name)
+            and any cell: Cell { leads.has(:cell(cell)) and @stands_for(cell, zone, point) })
+      }
+    }
+
+    spec waiting = leads
+    (at_least, lead) = leads.pop() else break
+    if best is some(border) and border.distance.is_less_than(at_least) {
+      proof rest_are_too_far(self, waiting, border, at_least)
+      break
+    }
+
     match lead {
       :zone(zone) => {
         border = borders.nearest_of(zone, point)
+        proof if best is some(rival) { winner_rules_out_more(border, rival, point) }
+        proof if best is some(rival) { winner_rules_out_more(rival, border, point) }
         if best.map(rival => border.beats(rival)) else true { best = border }
       }
-      :cell(cell) => {
-        (zones, children) = @open(cell)
-        for zone in zones {
-          if not seen.add(zone.name) { continue }
-          leads.push((distances.to_bounds(point, zone.shape.bounds), :zone(zone)), is_nearer)
-        }
-
-        for child in children {
-          leads.push((distances.to_bounds(point, child.bounds()), :cell(child)), is_nearer)
-        }
-      }
+      :cell(cell) => @follow(cell, edit leads, edit seen)
     }
   }
 
   best
 }
 
-fn is_nearer(a: (Distance, Lead), b: (Distance, Lead)) -> Bool { a.0.is_less_than(b.0) }
+// Adds leads for all that's filed in or inside a cell, apart from the zones that have been `seen`.
+fn Zones.follow(self, cell: Cell, edit leads: Leads, edit seen: Set<Name>) {
+  claim leads.point == old leads.point
+  claim every lead: Lead {
+    if (old leads).has(lead) { leads.has(lead) }
+  }
+
+  claim every zone: Zone {
+    if leads.has(:zone(zone)) { (old leads).has(:zone(zone)) or @includes(zone) }
+  }
+
+  claim every zone: Zone {
+    if @includes(zone) and seen.has(zone.name) {
+      (old seen).has(zone.name) or leads.has(:zone(zone))
+    }
+  }
+
+  claim every zone: Zone {
+    if @stands_for(cell, zone, leads.point) {
+      seen.has(zone.name) or any child: Cell {
+        leads.has(:cell(child)) and @stands_for(child, zone, leads.point)
+      }
+    }
+  }
+
+  (zones, children) = @open(cell)
+  prove every zone: Zone {
+    if @stands_for(cell, zone, leads.point) {
+      zones.has(zone) or any child in children { @stands_for(child, zone, leads.point) }
+    }
+  }
+
+  for at, zone in zones {
+    invariant leads.point == old leads.point
+    invariant every lead: Lead {
+      if (old leads).has(lead) { leads.has(lead) }
+    }
+
+    invariant every other: Zone {
+      if leads.has(:zone(other)) { (old leads).has(:zone(other)) or @includes(other) }
+    }
+
+    invariant every other: Zone {
+      if @includes(other) and seen.has(other.name) {
+        (old seen).has(other.name) or leads.has(:zone(other))
+      }
+    }
+
+    invariant every done in zones[..at] { seen.has(done.name) }
+
+    if seen.add(zone.name) { leads.push(:zone(zone)) }
+  }
+
+  spec with_zones = leads
+  for at, child in children {
+    invariant leads.point == old leads.point
+    invariant every lead: Lead {
+      if with_zones.has(lead) { leads.has(lead) }
+    }
+
+    invariant every zone: Zone {
+      if leads.has(:zone(zone)) { with_zones.has(:zone(zone)) }
+    }
+
+    invariant every done in children[..at] { leads.has(:cell(done)) }
+
+    leads.push(:cell(child))
+  }
+}
 
 // The zones whose bounds meet the region.
 fn Zones.meeting(self, region: Region) -> List<Zone> {
