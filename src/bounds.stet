@@ -59,6 +59,10 @@ pub spec fn Region.has(self, point: Point) -> Bool {
   any strip in @strips { strip.has(point) }
 }
 
+pub spec fn Region.encloses(self, bounds: Bounds) -> Bool {
+  any strip in @strips { strip.encloses(bounds) }
+}
+
 // What `meets` finds by a binary search.
 pub spec fn Region.touches(self, bounds: Bounds) -> Bool {
   any strip in @strips { strip.meets(bounds) }
@@ -68,9 +72,7 @@ pub spec fn Region.touches(self, bounds: Bounds) -> Bool {
 pub fn Region.covering(parts: [Bounds]) -> Region {
   proved require every part in parts { part.is_on_grid() }
 
-  claim every part in parts {
-    any strip in result.strips { strip.encloses(part) }
-  }
+  claim every part in parts { result.encloses(part) }
 
   var strips = List<Bounds>()
   from_west = parts.sorted_by(part => part.left)

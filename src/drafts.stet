@@ -19,13 +19,46 @@ pub type Draft {
   corners: Int = 0,
 }
 
-pub fn Draft.new(base: Revision) -> Draft { Draft { base } }
+pub fn Draft.new(base: Revision) -> Draft {
+  claim result.base == base and result.edits.is_empty()
+
+  Draft { base }
+}
+
+// Whether this is the same draft as `before`, apart from its edit of one zone.
+spec fn Draft.differs_only_at(self, before: Draft, name: Name) -> Bool {
+  @base == before.base and every other: Name {
+    other == name or @edits.get(other) == before.edits.get(other)
+  }
+}
 
 pub fn Draft.draw(edit self, name: Name, take shape: Frozen<Shape>, is_on_map: Bool) {
+  claim if fails { identical(self, old self) }
+  claim @differs_only_at(old self, name)
+
+  // Drawing a zone again doesn't forget that it was there, or a commit would miss that it's gone.
+  claim if succeeds {
+    @edits.get(name) is some(drawn)
+      and drawn.shape == old shape
+      and drawn.did_exist == ((old @edits).get(name)?.did_exist else is_on_map)
+  }
+
   @set(name, Edit { shape, did_exist: @edits.get(name)?.did_exist else is_on_map })
 }
 
 pub fn Draft.drop(edit self, name: Name, is_on_map: Bool) {
+  claim if fails { identical(self, old self) }
+  claim @differs_only_at(old self, name)
+
+  // Dropping a zone that the draft added just takes that back.
+  claim if succeeds {
+    if (old @edits).get(name)?.did_exist else is_on_map {
+      @edits.get(name) == Edit { shape: none, did_exist: true }
+    } else {
+      not @edits.has(name)
+    }
+  }
+
   match @edits.get(name) {
     none if is_on_map => @set(name, Edit { shape: none, did_exist: true })
     some(Edit { shape: some(_), did_exist: true }) =>
@@ -54,8 +87,16 @@ pub fn Draft.conflicts(self, zone_edit: Edit, latest: Revision?) -> Bool {
   if latest is some(revision) { revision > @base } else { zone_edit.did_exist }
 }
 
+pub spec fn Draft.draws(self, zone: Zone) -> Bool { @edits.get(zone.name)?.shape == zone.shape }
+
 // What these zones become: the ones that the draft leaves alone, and all that it draws.
 pub fn Draft.applied_to(self, zones: [Zone]) -> List<Zone> {
+  claim every zone: Zone {
+    result.has(zone) == (@draws(zone) or (zones.has(zone) and not @edits.has(zone.name)))
+  }
+
+  claim if layout.have_distinct_names(zones) { layout.have_distinct_names(result) }
+
   zones.filter(zone => not @edits.has(zone.name))
     + @edits.filter_map((name, zone_edit) => Zone { name, shape: try zone_edit.shape })
 }

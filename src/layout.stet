@@ -68,6 +68,13 @@ pub fn check_no_overlap(zones: [Zone]) {
   })
 }
 
+// Whether some list that has both zones passes `check_no_overlap`.
+pub spec fn pass_together(a: Zone, b: Zone) -> Bool {
+  any zones: List<Zone> {
+    zones.has(a) and zones.has(b) and check_no_overlap(zones) returns _
+  }
+}
+
 fn all_edges(zones: [Zone]) -> List<Edge> {
   var edges = List<Edge>()
   for position, zone in zones { edges.append(zone.shape.edges(position)) }

@@ -15,8 +15,12 @@ pub State is store.Tables
 
 pub State is saved_state.Stored {
   // The tables are private to zones.stet and addresses.stet, which check each change to them.
-  fn rules(_before: State, _after: State, edit _tx: saved_state.Tx) {}
+  fn rules(before: State, after: State, edit _tx: saved_state.Tx) {
+    proved require if before.zones.is_checked() { after.zones.is_checked() }
+  }
 }
+
+pub proof fn new_map_is_checked() { claim State {}.zones.is_checked() }
 
 // Fails if the draft doesn't fit the map, since zones that overlap wouldn't say who has an address.
 pub fn State.preview(self, draft: Draft) -> Preview {

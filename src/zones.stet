@@ -1,5 +1,5 @@
 // The committed map. Only `Zones.commit` changes it.
-part search_proofs
+part commit_proofs, search_proofs
 
 import server/store
 import ./borders { Border }
@@ -312,8 +312,44 @@ fn Zones.filed_under(self, key: CellKey) -> List<Zone> {
 
 // ## Committing
 
+// Whether the zone would be on the map if the draft were committed.
+pub spec fn Zones.would_include(self, draft: Draft, zone: Zone) -> Bool {
+  if draft.edits.has(zone.name) { draft.draws(zone) } else { @includes(zone) }
+}
+
+// Whether the draft edits a zone that someone else has drawn since it began, or has dropped.
+pub spec fn Zones.has_changed_under(self, draft: Draft, name: Name) -> Bool {
+  draft.edits.get(name) is some(zone_edit) and match @rows.row(name) {
+    some(row) => row.revision > draft.base
+    none => zone_edit.did_exist
+  }
+}
+
+// Whether every two zones whose bounds meet have passed the overlap check together.
+pub spec fn Zones.is_checked(self) -> Bool {
+  every a: Zone {
+    every b: Zone {
+      if @includes(a)
+          and @includes(b)
+          and a.name != b.name
+          and a.shape.bounds.meets(b.shape.bounds) {
+        layout.pass_together(a, b)
+      }
+    }
+  }
+}
+
 // If this fails, discard the change.
 pub fn Zones.commit(edit self, draft: Draft) {
+  claim if succeeds and (old self).is_checked() { @is_checked() }
+  claim if succeeds {
+    every zone: Zone { @includes(zone) == (old self).would_include(draft, zone) }
+  }
+
+  claim if succeeds {
+    every name: Name { not (old self).has_changed_under(draft, name) }
+  }
+
   claim if succeeds {
     every name: Name {
       match draft.edits.get(name) {
@@ -333,7 +369,7 @@ pub fn Zones.commit(edit self, draft: Draft) {
 
   claim if succeeds { layout.check_no_overlap returned _ }
 
-  _ = @plan(draft)
+  plan = @plan(draft)
   @revision += 1
   for name, zone_edit in draft.edits {
     @corners -= @shape_of(name)?.corners() else 0
@@ -345,6 +381,8 @@ pub fn Zones.commit(edit self, draft: Draft) {
     }
   }
 
+  prove every zone: Zone { @includes(zone) == (old self).would_include(draft, zone) }
+  proof if (old self).is_checked() { stays_checked(old self, self, draft, plan) }
   Limit.zones.check(@size())
   Limit.map_corners.check(@corners)
 }
@@ -356,10 +394,39 @@ pub data Plan {
   after: List<Zone>,
 }
 
+// Whether the plan has all the zones, and only those, that are in its region before and after, and
+// that region has all that the draft adds or takes away.
+pub spec fn Zones.is_plan(self, draft: Draft, plan: Plan) -> Bool {
+  every zone: Zone {
+    is_near = plan.region.touches(zone.shape.bounds)
+    plan.before.has(zone) == (@includes(zone) and is_near)
+      and plan.after.has(zone) == (@would_include(draft, zone) and is_near)
+      and (plan.region.encloses(zone.shape.bounds) or not @is_edited(draft, zone))
+  }
+}
+
+// Whether it's the old or the new version of a zone that the draft edits.
+spec fn Zones.is_edited(self, draft: Draft, zone: Zone) -> Bool {
+  draft.draws(zone) or (@includes(zone) and draft.edits.has(zone.name))
+}
+
 // Fails if the draft doesn't fit this map.
 pub fn Zones.plan(self, draft: Draft) -> Plan {
   claim if succeeds {
-    every name, _ in draft.edits { (@rows.row(name)?.revision else draft.base) <= draft.base }
+    @is_plan(draft, result) and layout.check_no_overlap(result.after) returns _
+  }
+
+  claim if succeeds {
+    every name: Name { not @has_changed_under(draft, name) }
+  }
+
+  // It's only refused for a real conflict, or for an overlap among zones that would be on the map.
+  claim if fails {
+    (any name: Name { @has_changed_under(draft, name) }) or layout.check_no_overlap failed _
+  }
+
+  claim before layout.check_no_overlap(zones) {
+    layout.have_distinct_names(zones) and every zone in zones { @would_include(draft, zone) }
   }
 
   claim if succeeds { layout.check_no_overlap returned _ }
@@ -377,6 +444,10 @@ pub fn Zones.plan(self, draft: Draft) -> Plan {
 
 // A region that covers every zone of the draft, both as it is and as it would be.
 fn Zones.region_of(self, draft: Draft) -> Region {
+  claim every zone: Zone {
+    if @is_edited(draft, zone) { result.encloses(zone.shape.bounds) }
+  }
+
   Region.covering(
     draft.edits.filter_map((name, _) => @shape_of(name)?.bounds)
       + draft.edits.filter_map((_, zone_edit) => zone_edit.shape?.bounds)
