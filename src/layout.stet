@@ -14,14 +14,22 @@ pub spec fn have_distinct_names(zones: [Zone]) -> Bool {
   }
 }
 
-// The zone that a point belongs to. A shared border goes to the name that comes first.
-pub fn holder(zones: [Zone], point: Point) -> Name? {
-  claim (result is none) == every zone in zones { not zone.shape.covers(point) }
-  claim if result is some(name) {
-    (any zone in zones { zone.name == name and zone.shape.covers(point) }) and every zone in zones {
-      if zone.shape.covers(point) { name <= zone.name }
+// Whether the point belongs to this zone, or to none if no zone covers it. A shared border goes to
+// the name that comes first.
+pub spec fn is_holder(zones: [Zone], point: Point, holder: Name?) -> Bool {
+  (holder is none or any zone in zones { holder == zone.name and zone.shape.covers(point) })
+    and every zone in zones {
+      if zone.shape.covers(point) { holder is some(name) and name <= zone.name }
     }
-  }
+}
+
+// What `holders` is meant to return. That it does is only tested.
+pub spec fn are_holders(zones: [Zone], points: [Point], found: [Name?]) -> Bool {
+  found.size == points.size and every i in 0..points.size { is_holder(zones, points[i], found[i]) }
+}
+
+pub fn holder(zones: [Zone], point: Point) -> Name? {
+  claim is_holder(zones, point, result)
 
   zones.filter(zone => zone.shape.covers(point)).min_by(zone => zone.name[..])?.name
 }

@@ -1,5 +1,6 @@
 import random
 import ./model { Rings, rings_of }
+import ./wide
 
 // Names the shapes z0, z1 and so on.
 fn zones_of(shapes: [Rings]) -> List<Zone> {
@@ -117,4 +118,27 @@ test "a random shape on a random map is refused just when the model finds an ove
   }
 
   expect accepted > 300
+}
+
+// The proof that a preview is exact supposes this.
+test "one sweep gives each point the zone that a lookup does, anywhere on the grid" {
+  var rng = random.new(16), held = 0
+  for round in 0..300 {
+    map = if round % 2 == 0 {
+      wide.random_map(edit rng, round % 40)
+    } else {
+      model.random_map(edit rng, 8, 20)
+    }
+
+    var zones = zones_of(map), points = map.flat_map(rings => rings.flat_map(ring => ring))
+    for _ in 0..100 { points.push(wide.random_point(edit rng, map)) }
+    points.sort()
+    rng.shuffle(edit zones)
+
+    found = holders(zones, points)
+    expect (map, found) == (map, points.map(point => holder(zones, point)))
+    held += found.count(name => name is not none)
+  }
+
+  expect held > 20_000
 }

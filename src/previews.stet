@@ -1,5 +1,5 @@
 // The addresses whose zone a draft would change.
-import ./addresses { Address }
+import ./addresses { Address, have_distinct_names }
 import ./names { Name }
 
 // In the order that a preview lists them, worst first.
@@ -11,11 +11,34 @@ pub type Kind =
 pub data Move { address: Address, from: Name?, to: Name? } where from != to
 
 pub fn Move.kind(self) -> Kind {
+  claim (result == :stranded) == (@to is none) and (result == :gained) == (@from is none)
+
   if @to is none { :stranded } else if @from is none { :gained } else { :lost }
 }
 
 // It's worked out whole, so that its pages agree with each other whatever happens between them.
 pub data Preview { moves: List<Move> }
+
+pub spec fn Preview.lists(self, address: Address, from: Name?, to: Name?) -> Bool {
+  any move in @moves {
+    move.address == address and move.from == from and move.to == to
+  }
+}
+
+// The stranded come first, then the lost and the gained, each by name and with no name twice.
+pub spec fn Preview.is_in_order(self) -> Bool {
+  every i in 0..@moves.size {
+    every j in 0..i {
+      (a, b) = (@moves[j], @moves[i])
+      a.address.name != b.address.name
+        and if a.kind() == b.kind() {
+          a.address.name < b.address.name
+        } else {
+          a.kind() == :stranded or b.kind() == :gained
+        }
+    }
+  }
+}
 
 // `before` and `after` have each address's zone, at that address's position.
 pub fn Preview.new(addresses: [Address], before: [Name?], after: [Name?]) -> Preview {
@@ -23,11 +46,7 @@ pub fn Preview.new(addresses: [Address], before: [Name?], after: [Name?]) -> Pre
 
   // An address is listed, with the right two zones, just if they differ.
   claim every i, address in addresses {
-    if before[i] != after[i] {
-      any move in result.moves {
-        move.address == address and move.from == before[i] and move.to == after[i]
-      }
-    }
+    if before[i] != after[i] { result.lists(address, before[i], after[i]) }
   }
 
   claim every move in result.moves {
@@ -37,9 +56,20 @@ pub fn Preview.new(addresses: [Address], before: [Name?], after: [Name?]) -> Pre
   }
 
   claim result.moves.size == range_list(0, addresses.size).count(i => before[i] != after[i])
+  claim if have_distinct_names(addresses) { result.is_in_order() }
 
   var moves = List<Move>()
   for i, address in addresses {
+    invariant every move in moves {
+      any j in 0..i { move.address == addresses[j] }
+    }
+
+    invariant if have_distinct_names(addresses) {
+      every m in 0..moves.size {
+        every n in 0..m { moves[m].address.name != moves[n].address.name }
+      }
+    }
+
     if before[i] != after[i] { moves.push(Move { address, from: before[i], to: after[i] }) }
   }
 

@@ -55,13 +55,28 @@ pub fn Shape.edges(self, owner: Size) -> List<Edge> {
 
 // Whether the point is inside the shape or on its border. A hole's rim is part of the border.
 pub fn Shape.covers(self, point: Point) -> Bool {
+  claim never panics
+  claim if result { @bounds.has(point) }
+
   if not @bounds.has(point) { return false }
-  edges = @edges(0)
-  edges.any(edge => edge.has(point)) or edges.count(edge => edge.passes_under(point)) % 2 == 1
+  var is_inside = false
+  for ring in @rings {
+    for i in 0..ring.size {
+      edge = ring_edge(ring, i, 0)
+      if edge.has(point) { return true }
+      if edge.passes_under(point) { is_inside = not is_inside }
+    }
+  }
+
+  is_inside
+}
+
+fn ring_edge(ring: [Point], i: Size, owner: Size) -> Edge {
+  Edge.of_ring(ring[i], ring[(i + 1) % ring.size], owner)
 }
 
 fn ring_edges(ring: [Point], owner: Size) -> List<Edge> {
-  List.filled_by(ring.size, i => Edge.of_ring(ring[i], ring[(i + 1) % ring.size], owner))
+  List.filled_by(ring.size, i => ring_edge(ring, i, owner))
 }
 
 fn simple_ring(corners: [Point], is_hole: Bool) -> Ring {

@@ -317,6 +317,18 @@ pub spec fn Zones.would_include(self, draft: Draft, zone: Zone) -> Bool {
   if draft.edits.has(zone.name) { draft.draws(zone) } else { @includes(zone) }
 }
 
+// What `gives` would say if the draft were committed.
+pub spec fn Zones.would_give(self, draft: Draft, point: Point, holder: Name?) -> Bool {
+  (every zone: Zone {
+    if @would_include(draft, zone) and zone.shape.covers(point) {
+      holder is some(name) and name <= zone.name
+    }
+  })
+    and (holder is none or any zone: Zone {
+      @would_include(draft, zone) and zone.shape.covers(point) and holder == zone.name
+    })
+}
+
 // Whether the draft edits a zone that someone else has drawn since it began, or has dropped.
 pub spec fn Zones.has_changed_under(self, draft: Draft, name: Name) -> Bool {
   draft.edits.get(name) is some(zone_edit) and match @rows.row(name) {
