@@ -10,18 +10,44 @@ import ./protocol { Request }
 import ./queries
 import ./refusal { Refusal }
 import ./shapes { Shape }
-import ./state { change, database }
+import ./state { State, change, database }
+import ./zones { Zones }
 
 // What a connection remembers between requests.
 pub type Session {
   draft: Draft? = none,
   preview: Frozen<Preview>? = none,  // always of the draft as it is now
 }
+  claim @preview is none or @draft is not none
 
 pub fn Session.new() -> Session { Session {} }
 
+spec fn is_write(request: Request) -> Bool {
+  request is :register(_) | :unregister(_) | :commit | :commit_previewed
+}
+
 // Returns the reply, without its last newline.
 pub fn Session.run(edit self, request: Request) -> Text {
+  // A draft stays in its session until it's committed, and a write is one change, saved before its
+  // OK.
+  claim if not is_write(request) { change never called }
+  claim change.calls.size <= 1
+  claim if succeeds and is_write(request) { change returned _ }
+
+  // A refusal leaves the session as it was, and an edit discards the preview of the draft before
+  // it.
+  claim if fails { identical(self, old self) }
+  claim if not identical(@draft, old @draft) { @preview is none }
+
+  // What's committed is the session's draft, against the preview that it was shown.
+  claim before Zones.commit(_, draft) { identical(some(draft), old @draft) }
+  claim before State.commit_previewed(_, _, shown) {
+    old @preview is some(preview) and preview == shown
+  }
+
+  claim if succeeds and request is :commit_previewed { State.commit_previewed returned _ }
+  claim if succeeds and request is :commit { Zones.commit returned _ }
+
   match request {
     :query(query) => return queries.run(database.state(), query)
     :register(batch) => change(state => state.addresses.register(batch))
