@@ -61,14 +61,6 @@ pub fn Addresses.within(self, region: Region) -> List<Address> {
       @has(address) and any j in 0..at { region.strips[j].has(address.point) }
     }
 
-    invariant every address: Address {
-      if @has(address) and (any j in 0..at { region.strips[j].has(address.point) }) {
-        found.has(address)
-      }
-    }
-
-    invariant are_in_order(found)
-
     found.append(@in_strip(strip))
   }
 

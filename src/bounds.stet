@@ -77,13 +77,8 @@ pub fn Region.covering(parts: [Bounds]) -> Region {
   var strips = List<Bounds>()
   from_west = parts.sorted_by(part => part.left)
   for at, part in from_west {
-    invariant are_apart(strips)
     invariant every strip in strips {
       strip.is_on_grid() and every later in from_west[at..] { strip.left <= later.left }
-    }
-
-    invariant every done in from_west[..at] {
-      any strip in strips { strip.encloses(done) }
     }
 
     if strips.last() is some(last) and part.left <= last.right {

@@ -75,6 +75,9 @@ fn Cell.child_at(self, x: Int, y: Int) -> Cell {
 
   claim never panics
   claim if root.holds(self) { root.holds(result) }
+  claim 2 * result.width == @width
+  claim result.left == if x < @left + result.width { @left } else { @left + result.width }
+  claim result.bottom == if y < @bottom + result.width { @bottom } else { @bottom + result.width }
 
   half = @width / 2
   i = (if x >= @left + half { 1 } else { 0 }) + (if y >= @bottom + half { 2 } else { 0 })

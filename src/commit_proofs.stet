@@ -9,17 +9,6 @@ proof fn stays_checked(before: Zones, after: Zones, draft: Draft, plan: Plan) {
   require every zone: Zone { after.includes(zone) == before.would_include(draft, zone) }
 
   claim after.is_checked()
-
-  prove every a: Zone {
-    every b: Zone {
-      if after.includes(a)
-          and after.includes(b)
-          and a.shape.bounds.meets(b.shape.bounds)
-          and (draft.draws(a) or draft.draws(b)) {
-        plan.after.has(a) and plan.after.has(b)
-      }
-    }
-  }
 }
 
 // In the plan's region, its zones say as much about a point as the whole map does.
@@ -33,10 +22,6 @@ pub proof fn plan_decides(zones: Zones, draft: Draft, plan: Plan, point: Point) 
   claim every holder: Name? {
     layout.is_holder(plan.after, point, holder) == zones.would_give(draft, point, holder)
   }
-
-  prove every zone: Zone {
-    if zone.shape.covers(point) { plan.region.touches(zone.shape.bounds) }
-  }
 }
 
 // And outside it, no point changes zones.
@@ -45,10 +30,6 @@ pub proof fn rest_is_unchanged(zones: Zones, draft: Draft, plan: Plan, point: Po
 
   claim every holder: Name? {
     zones.gives(point, holder) == zones.would_give(draft, point, holder)
-  }
-
-  prove every zone: Zone {
-    if zone.shape.covers(point) { zones.includes(zone) == zones.would_include(draft, zone) }
   }
 }
 

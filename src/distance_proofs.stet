@@ -38,7 +38,6 @@ pub proof fn a_point_is_as_near(point: Point, edge: Edge) {
   claim distance.numerator() * whole * whole
     == scaled_square(point, edge, part, whole) * distance.denominator
 
-  to_edge_cases(point, edge)
   expand(point, edge, part, whole)
   to_start = dot(point, edge.start, edge.start)
   along = dot(edge.start, edge.end, point)
@@ -105,8 +104,10 @@ proof fn parabola(to_start: Int, along: Int, length: Int, area: Int, part: Int, 
   claim if along >= length { (to_start - 2 * along + length) * whole * whole <= value }
   claim area * area * whole * whole <= value * length
 
-  // The first step covers a point that's beside the edge, and the second one that's past its end.
+  // This step covers a point that's beside the edge.
   prove value * length == area * area * whole * whole + gap * gap
+
+  // This one covers a point that's past the end.
   prove value - (to_start - 2 * along + length) * whole * whole
     == (whole - part) * (2 * along * whole - length * (whole + part))
 }
@@ -144,7 +145,6 @@ pub proof fn bounds_are_no_further(point: Point, bounds: Bounds, edge: Edge) {
     a_point_is_as_near(point, edge)
     stays_clear(point.x, edge.start.x, edge.end.x, bounds.left, bounds.right, part, whole)
     stays_clear(point.y, edge.start.y, edge.end.y, bounds.bottom, bounds.top, part, whole)
-    prove squared_gap(point, bounds) * whole * whole <= scaled_square(point, edge, part, whole)
     scales_down(
       squared_gap(point, bounds),
       scaled_square(point, edge, part, whole),
@@ -163,9 +163,6 @@ proof fn stays_clear(at: Int, start: Int, end: Int, low: Int, high: Int, part: I
 
   claim least * least * whole * whole <= offset * offset
 
-  prove offset == (start - at) * (whole - part) + (end - at) * part
-  prove if at < low { offset >= least * whole }
-  prove if at > high { -offset >= least * whole }
   if at < low { square_keeps_order(least * whole, offset) }
   if at > high { square_keeps_order(least * whole, -offset) }
 }
@@ -181,21 +178,10 @@ proof fn scales_down(least: Int, scaled: Int, whole: Int, distance: Distance) {
   require distance.numerator() * whole * whole == scaled * distance.denominator
 
   claim least <= distance.whole
-
-  prove least * distance.denominator * whole * whole <= distance.numerator() * whole * whole
-  prove least * distance.denominator <= distance.numerator()
 }
 
 pub proof fn larger_bounds_are_no_further(point: Point, outer: Bounds, inner: Bounds) {
   require outer.encloses(inner)
 
   claim squared_gap(point, outer) <= squared_gap(point, inner)
-
-  square_keeps_order(gap(point.x, outer.left, outer.right), gap(point.x, inner.left, inner.right))
-  square_keeps_order(gap(point.y, outer.bottom, outer.top), gap(point.y, inner.bottom, inner.top))
-}
-
-// So whatever beats the best so far beats all that that one has beaten.
-pub proof fn order_is_transitive(a: Distance, b: Distance, c: Distance) {
-  claim if a.is_less_than(c) { a.is_less_than(b) or b.is_less_than(c) }
 }

@@ -52,6 +52,7 @@ proof fn nearby_is_enough(
       }
     }
   } by {
+    // An address that isn't nearby is outside the region, where nothing changes.
     if nearby.find(address) is some(i) {
       zones.gives_one_zone(state.zones, address.point, from, before[i])
       zones.would_give_one_zone(state.zones, draft, address.point, to, after[i])

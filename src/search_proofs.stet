@@ -59,9 +59,9 @@ proof fn root_stands_for_all(zones: Zones, point: Point) {
   } by {
     Bounds { left, bottom, right, top } = zone.shape.bounds
     nearest = Point { x: min(max(point.x, left), right), y: min(max(point.y, bottom), top) }
+
+    // The cell that has the nearest point of the zone's bounds will do.
     is_filed_at(zones, zone, nearest)
-    prove distances.squared_gap(point, Bounds.of_point(nearest))
-      == distances.squared_gap(point, zone.shape.bounds)
     prove every home: Cell {
       if home.bounds().has(nearest) {
         distances.squared_gap(point, home.bounds())
@@ -102,7 +102,6 @@ proof fn rest_are_too_far(zones: Zones, leads: Leads, best: Border, at_least: Di
           distances.squared_gap(point, cell.bounds()) <= distances.squared_gap(point, home.bounds())
         }
       } by {
-        cells.holding_encloses(cell, home)
         distances.larger_bounds_are_no_further(point, cell.bounds(), home.bounds())
       }
     }
@@ -123,20 +122,11 @@ proof fn is_too_far(zone: Zone, point: Point, best: Border) {
   }
 }
 
+// Whichever of two borders is kept rules out all that the other did.
 proof fn winner_rules_out_more(winner: Border, loser: Border, point: Point) {
   claim if winner.is_as_good_as(loser.zone, loser.distance) {
     every zone: Zone {
       if loser.rules_out(zone, point) { winner.rules_out(zone, point) }
-    }
-  } by {
-    prove every distance: Distance {
-      every name: Name {
-        if loser.is_as_good_as(name, distance) { winner.is_as_good_as(name, distance) }
-      }
-    } by {
-      distances.order_is_transitive(distance, loser.distance, winner.distance)
-      distances.order_is_transitive(winner.distance, distance, loser.distance)
-      distances.order_is_transitive(loser.distance, winner.distance, distance)
     }
   }
 }

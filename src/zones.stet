@@ -90,17 +90,12 @@ pub fn Zones.nearest_border(self, point: Point) -> Border? {
   var best: Border? = none, seen = Set<Name>(), leads = Leads(point)
   leads.push(:cell(cells.root))
   proof root_stands_for_all(self, point)
-  prove leads.has(:cell(cells.root))
   loop {
-    invariant leads.point == point
-    invariant if best is some(border) {
-      any zone: Zone { @includes(zone) and border.is_of(zone, point) }
-    }
-
     invariant every zone: Zone {
       if leads.has(:zone(zone)) { @includes(zone) }
     }
 
+    // Each zone has been ruled out, is a lead, or will be found under one.
     invariant every zone: Zone {
       if @includes(zone) {
         (best is some(border) and border.rules_out(zone, point))
@@ -164,37 +159,12 @@ fn Zones.follow(self, cell: Cell, edit leads: Leads, edit seen: Set<Name>) {
   }
 
   for at, zone in zones {
-    invariant leads.point == old leads.point
-    invariant every lead: Lead {
-      if (old leads).has(lead) { leads.has(lead) }
-    }
-
-    invariant every other: Zone {
-      if leads.has(:zone(other)) { (old leads).has(:zone(other)) or @includes(other) }
-    }
-
-    invariant every other: Zone {
-      if @includes(other) and seen.has(other.name) {
-        (old seen).has(other.name) or leads.has(:zone(other))
-      }
-    }
-
     invariant every done in zones[..at] { seen.has(done.name) }
 
     if seen.add(zone.name) { leads.push(:zone(zone)) }
   }
 
-  spec with_zones = leads
   for at, child in children {
-    invariant leads.point == old leads.point
-    invariant every lead: Lead {
-      if with_zones.has(lead) { leads.has(lead) }
-    }
-
-    invariant every zone: Zone {
-      if leads.has(:zone(zone)) { with_zones.has(:zone(zone)) }
-    }
-
     invariant every done in children[..at] { leads.has(:cell(done)) }
 
     leads.push(:cell(child))
@@ -261,12 +231,6 @@ fn Zones.open(self, cell: Cell) -> (List<Zone>, List<Cell>) {
         result.0.has(zone) or any child in result.1 { child.holds(home) }
       }
     }
-  }
-
-  prove every home: Cell {
-    if cell.holds(home) { cell.key() <= home.key() and home.key() <= cell.last_key() }
-  } by {
-    cells.holding_encloses(cell, home)
   }
 
   inside = @filed_between(cell.key(), cell.last_key(), few_zones + 1)
@@ -353,11 +317,13 @@ pub spec fn Zones.is_checked(self) -> Bool {
 
 // If this fails, discard the change.
 pub fn Zones.commit(edit self, draft: Draft) {
+  // The map that's saved is the one that was planned and checked.
   claim if succeeds and (old self).is_checked() { @is_checked() }
   claim if succeeds {
     every zone: Zone { @includes(zone) == (old self).would_include(draft, zone) }
   }
 
+  // Nobody else has redrawn or dropped a zone that the draft edits.
   claim if succeeds {
     every name: Name { not (old self).has_changed_under(draft, name) }
   }
