@@ -259,7 +259,7 @@ fn Zones.filed_between(self, first: CellKey, last: CellKey, limit: Size) -> List
     }
   }
 
-  rows.map(((name, row)) => Zone { name, shape: row.shape })
+  into_zones(rows)
 }
 
 fn Zones.filed_under(self, key: CellKey) -> List<Zone> {
@@ -268,10 +268,17 @@ fn Zones.filed_under(self, key: CellKey) -> List<Zone> {
     if @includes(zone) and cells.covering(zone.shape.bounds).has(key) { result.has(zone) }
   }
 
-  @rows
-    .all_with_key(it => it.cell, key)
-    .to_list()
-    .map(((name, row)) => Zone { name, shape: row.shape })
+  into_zones(@rows.all_with_key(it => it.cell, key).to_list())
+}
+
+// It moves the names, where `map` would copy them, which makes a lookup a tenth slower.
+fn into_zones(take rows: List<(Name, Row)>) -> List<Zone> {
+  claim result == (old rows).map(((name, row)) => Zone { name, shape: row.shape })
+
+  var zones = List<Zone>()
+  zones.reserve(rows.size)
+  for (name, row) in take rows { zones.push(Zone { name, shape: take row.shape }) }
+  zones
 }
 
 // ## Committing
