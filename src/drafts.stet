@@ -18,6 +18,14 @@ pub type Draft {
   pub readonly edits: Map<Name, Edit> = Map(),
   corners: Int = 0,
 }
+  claim @corners == @edits.values().sum(zone_edit => zone_edit.exact_corners())
+  claim @corners <= Limit.draft_corners.max and @edits.size <= Limit.draft_zones.max
+
+spec fn Edit.exact_corners(self) -> Int {
+  claim result >= 0
+
+  if @shape is some(shape) { shape.rings.sum(ring => ring.size) } else { 0 }
+}
 
 pub fn Draft.new(base: Revision) -> Draft {
   claim result.base == base and result.edits.is_empty()

@@ -203,6 +203,25 @@ test "the nearest border is found from inside a zone or outside it" {
   })
 }
 
+test "the distance across the whole grid is right to three places" {
+  with_server(() => {
+    commit("DRAW far 999999999 1000000000 1000000000 999999999 1000000000 1000000000")
+
+    // It's 1,999,999,999.5 times the square root of 2.
+    expect send("bo", "NEAREST -1000000000 -1000000000")
+      == "OK far 2828427124.039 999999999 1000000000 1000000000 999999999"
+  })
+}
+
+test "ZONES lists a thousand names, and then goes on from the last" {
+  with_server(() => {
+    names = List.filled_by(1_001, i => "z{i.zero_pad(4)}")
+    commit(List.filled_by(1_001, i => "DRAW {names[i]} {strip(i, i + 1)}").join("\n"))
+    expect send("bo", "ZONES") == "OK 1000\n{names[..1_000].join("\n")}"
+    expect send("bo", "ZONES z0999\nZONES z1000") == "OK 1\nz1000\nOK 0"
+  })
+}
+
 // ## Previews
 
 test "a preview pages through the addresses that would be stranded, lost or gained" {

@@ -1,4 +1,5 @@
 import random
+import ./layout { Zone }
 import ./model { Rings, rings_of }
 
 fn verdict(rings: Rings) -> Text {
@@ -78,6 +79,37 @@ test "random outlines get the model's verdict" {
   }
 
   expect accepted > 2_000
+}
+
+test "an outline that grows a corner at a time gets the model's verdict, and has the model's inside" {
+  var rng = random.new(17), corners = 0
+  for _ in 0..20 {
+    var ring = rings_of("8 8 12 8 10 12")[0]
+    for _ in 0..400 {
+      // The new corner is near an old one, so that the ring winds about.
+      var grown = copy ring
+      at = rng.below(ring.size)
+      x = (ring[at].x + rng.below(9) - 4).clamp(0, 20)
+      grown.insert(at, Point { x, y: (ring[at].y + rng.below(9) - 4).clamp(0, 20) })
+      if has_repeat(grown) { continue }
+      expected = if model.is_simple(grown) { "OK" } else { "ERR crossing" }
+      expect (grown, verdict([grown]), verdict(stretched([grown], 20)))
+        == (grown, expected, expected)
+      if expected == "OK" { ring = grown }
+    }
+
+    points = List.filled_by(21 * 21, i => Point { x: i / 21, y: i % 21 })
+    inside = points.map(point => model.covers([ring], point))
+    for outline in [ring, ring.reversed()] {
+      zone = Zone { name: "z", shape: Frozen.of(Shape(outline, [])) }
+      expect points.map(point => zone.shape.covers(point)) == inside
+      expect layout.holders([zone], points).map(name => name is not none) == inside
+    }
+
+    corners += ring.size
+  }
+
+  expect corners > 20 * 40
 }
 
 test "random holes get the model's verdict" {

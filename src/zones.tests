@@ -131,6 +131,7 @@ test "anywhere on the grid, the nearest border is exactly the model's" {
 
       over = distance.whole * distance.denominator + distance.remainder
       expect wide.Squared { over, under: distance.denominator }.compare(least) == 0
+      expect (distance.to_float() - (F64(least.over) / F64(least.under)).sqrt()).abs() < 1e-5
     }
   }
 }
