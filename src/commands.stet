@@ -3,6 +3,7 @@
 import cores
 import tasks
 import server/config
+import server/saved_state
 import ./drafts { Draft }
 import ./names
 import ./previews { Kind, Move, Preview }
@@ -31,6 +32,7 @@ pub fn Session.run(edit self, request: Request) -> Text {
   // A draft stays in its session until it's committed, and a write is one change, saved before its
   // OK.
   claim if not is_write(request) { change never called }
+  claim never uses saved_state.Database.change except [change]
   claim change.calls.size <= 1
   claim if succeeds and is_write(request) { change returned _ }
 

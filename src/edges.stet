@@ -15,6 +15,8 @@ pub data Edge {
 
 // The edge of a ring that goes from `from` to `to`, with the inside on its left.
 pub fn Edge.of_ring(from: Point, to: Point, owner: Size) -> Edge {
+  claim result.start == min(from, to) and result.end == max(from, to)
+
   if from < to {
     Edge { start: from, end: to, has_inside_above: true, owner }
   } else {

@@ -57,6 +57,9 @@ pub fn Shape.edges(self, owner: Size) -> List<Edge> {
 pub fn Shape.covers(self, point: Point) -> Bool {
   claim never panics
   claim if result { @bounds.has(point) }
+  claim every edge: Edge {
+    if @has_edge(edge, 0) and edge.has(point) { result }
+  }
 
   if not @bounds.has(point) { return false }
   var is_inside = false

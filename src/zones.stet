@@ -410,6 +410,10 @@ pub fn Zones.plan(self, draft: Draft) -> Plan {
     (any name: Name { @has_changed_under(draft, name) }) or layout.check_no_overlap failed _
   }
 
+  claim if fails :conflict(_) {
+    any name: Name { @has_changed_under(draft, name) }
+  }
+
   claim before layout.check_no_overlap(zones) {
     layout.have_distinct_names(zones) and every zone in zones { @would_include(draft, zone) }
   }
