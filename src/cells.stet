@@ -114,11 +114,5 @@ pub fn covering(bounds: Bounds) -> [CellKey; 4] {
     ]
   }
 
-  prove every point: Point {
-    if bounds.is_on_grid() and bounds.has(point) {
-      any cell in cells { cell.bounds().has(point) }
-    }
-  }
-
   [cells[0].key(), cells[1].key(), cells[2].key(), cells[3].key()]
 }

@@ -37,6 +37,7 @@ proof fn nearby_is_enough(
     state.zones.gives(address.point, before[i])
       and state.zones.would_give(draft, address.point, after[i])
   } by {
+    // A nearby address is in the region, where the plan has every zone that matters.
     zones.plan_decides(state.zones, draft, plan, address.point)
   }
 

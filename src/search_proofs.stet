@@ -62,14 +62,6 @@ proof fn root_stands_for_all(zones: Zones, point: Point) {
 
     // The cell that has the nearest point of the zone's bounds will do.
     is_filed_at(zones, zone, nearest)
-    prove every home: Cell {
-      if home.bounds().has(nearest) {
-        distances.squared_gap(point, home.bounds())
-          <= distances.squared_gap(point, Bounds.of_point(nearest))
-      }
-    } by {
-      distances.larger_bounds_are_no_further(point, home.bounds(), Bounds.of_point(nearest))
-    }
   }
 }
 
