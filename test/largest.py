@@ -203,6 +203,52 @@ def too_many_previews():
             editor.expect("ABORT")
 
 
+STREET = "-1000001 0 -999999 0 -1000000 99999"
+
+
+def register_a_street(client):
+    for first in range(0, 20_000, 5_000):
+        client.expect("REGISTER " + " ".join(f"a{i} -1000000 {i}" for i in range(first, first + 5_000)))
+
+
+def begin_beside_combs(editor):
+    """Previews a small draft that has to be checked against all of the combs' corners."""
+    editor.expect("BEGIN")
+    editor.expect(f"DRAW street {STREET}")
+    editor.expect("DRAW fence 2000000 0 2000001 0 2000001 600000")
+    editor.expect("PREVIEW", "OK 20000 stranded 0 lost 0 gained 20000")
+
+
+@contextlib.contextmanager
+def memory_filled():
+    """Other sessions hold previews of the street, until the server has no room for another."""
+    others = []
+    for _ in range(200):
+        others.append(Client())
+        if others[-1].ask_all(["BEGIN", f"DRAW street {STREET}", "PREVIEW"])[-1] == "ERR unavailable":
+            break
+    else:
+        raise AssertionError("memory never ran short")
+    yield
+    for other in others:
+        other.expect("ABORT")
+
+
+def commit_without_room():
+    """A commit that doesn't fit in memory is refused, and goes through once there's room."""
+    with Server("tight", STET_MEMORY=str(200 << 20)):
+        editor = Client()
+        editor.commit([f"DRAW comb{i} {comb(i)}" for i in range(3)])
+        register_a_street(editor)
+        begin_beside_combs(editor)
+        with memory_filled():
+            editor.expect("COMMIT PREVIEWED", "ERR unavailable")
+            editor.expect("STATUS", "OK zones 3 addresses 20000")
+        editor.expect("COMMIT PREVIEWED")
+        editor.expect("ADDRESS a7", "OK -1000000 7 street")
+
+
 many_zones()
 many_corners()
 too_many_previews()
+commit_without_room()
