@@ -1,7 +1,6 @@
 // Carries out requests. A write gets its reply once it's on disk, and a read sees only what's
 // there.
 import cores
-import tasks
 import server/config
 import server/saved_state
 import ./drafts { Draft }
@@ -12,6 +11,7 @@ import ./queries
 import ./refusal { Refusal }
 import ./shapes { Shape }
 import ./state { State, change, database }
+import ./work { stoppable }
 import ./zones { Zones }
 
 // What a connection remembers between requests.
@@ -116,8 +116,7 @@ fn check_memory() {
   if not config.has_memory_for_growth() { fail Refusal.unavailable }
 }
 
-// Does long work without holding up the other connections. If memory runs out, only the work is
-// stopped, so the client keeps its draft.
+// Does long work without holding up the other connections.
 fn compute<T: Copy + Owned>(work: pure fn() -> T fails Refusal) -> T {
-  tasks.isolated(() => cores.compute(work) else fail Refusal.unavailable)
+  stoppable(() => cores.compute(work) else fail Refusal.unavailable)
 }

@@ -7,8 +7,19 @@ import system
 import tasks
 import server/listener
 import server/saved_state
-import ./state { database }
+import ./protocol
+import ./queries
+import ./shapes { Shape }
+import ./state { State, database }
 import ./talk
+import ./work { stoppable }
+
+// Work that may need much memory can be stopped without ending the connection and losing its draft.
+claim before protocol.parse inside stoppable { true }
+claim before queries.run inside stoppable { true }
+claim before Shape.new inside stoppable { true }
+claim before State.preview inside stoppable { true }
+claim before saved_state.Database.change inside stoppable { true }
 
 data Options is cli.Cli {
   listen: net.Address,  // where clients connect

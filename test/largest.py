@@ -248,7 +248,46 @@ def commit_without_room():
         editor.expect("ADDRESS a7", "OK -1000000 7 street")
 
 
+def any_request_without_room():
+    """When memory is short, each kind of request gets its usual reply or is refused, and a refusal
+    leaves the map and the session as they were."""
+    requests = [
+        ("LOCATE 5 2", "OK comb0"),
+        ("NEAREST 2000002 5", "OK comb0 2.000 2000000 0 2000000 199996"),
+        ("ADDRESS a7", "OK -1000000 7 -"),
+        ("SHAPE comb1", f"OK {comb(1)}"),
+        ("ZONES comb2", "OK 0"),
+        ("PAGE 19999 1", "OK 1"),
+        ("PAGE" + " 1" * 2_000_000, "ERR syntax"),
+        ("REGISTER" + " a7 -1000000 7" * 5_000, "OK"),
+        ("REGISTER" + " a 1 1" * 600_000, "ERR limit batch_addresses 5000"),
+        ("UNREGISTER nobody", "ERR missing"),
+        ("DRAW long" + " 1 1" * 1_000_000, "ERR limit zone_corners 100000"),
+        (f"DRAW comb3 {comb(3)} 0 900000", "ERR limit zone_corners 100000"),
+        ("DROP nowhere", "ERR missing"),
+        ("PREVIEW", "OK 20000 stranded 0 lost 0 gained 20000"),
+        ("COMMIT PREVIEWED", "ERR unavailable"),
+        ("COMMIT", "ERR unavailable"),
+    ]
+    with Server("tighter", STET_MEMORY=str(200 << 20)):
+        editor = Client()
+        editor.commit([f"DRAW comb{i} {comb(i)}" for i in range(3)])
+        register_a_street(editor)
+        begin_beside_combs(editor)
+        with memory_filled():
+            for request, usual in requests:
+                reply = editor.ask(request)
+                assert reply in (usual, "ERR unavailable"), f"{request[:60]} gave {reply[:200]!r}"
+                if reply == "OK 1":
+                    assert editor.read() == "gained a9999 -1000000 9999 - street"
+                editor.expect("BEGIN", "ERR in_session")
+                editor.expect("STATUS", "OK zones 3 addresses 20000")
+        editor.expect("COMMIT PREVIEWED")
+        editor.expect("STATUS", "OK zones 5 addresses 20000")
+
+
 many_zones()
 many_corners()
 too_many_previews()
 commit_without_room()
+any_request_without_room()
