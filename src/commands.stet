@@ -51,7 +51,7 @@ pub fn Session.run(edit self, request: Request) -> Text {
   claim if succeeds and request is :commit { Zones.commit returned _ }
 
   match request {
-    :query(query) => return queries.run(database.state(), query)
+    :query(query) => return stoppable(() => queries.run(database.state(), query))
     :register(batch) => change(state => state.addresses.register(batch))
     :unregister(name) => change(state => state.addresses.unregister(name))
     :begin => {
@@ -74,7 +74,9 @@ pub fn Session.run(edit self, request: Request) -> Text {
     :page(offset, count) => {
       if @draft is none { fail Refusal.no_session }
       preview = @preview else fail Refusal.no_preview
-      return queries.listing(preview.page(offset, count).map(move => describe(move)))
+      return stoppable(
+        () => queries.listing(preview.page(offset, count).map(move => describe(move)))
+      )
     }
     :commit => {
       draft = @draft else fail Refusal.no_session

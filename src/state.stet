@@ -10,6 +10,7 @@ import ./layout { Zone }
 import ./names { Name }
 import ./previews { Preview }
 import ./refusal { Refusal }
+import ./work { stoppable }
 import ./zones { Plan, Zones }
 
 pub type State { pub addresses: Addresses = Addresses.new(), pub zones: Zones = Zones.new() }
@@ -95,5 +96,5 @@ pub const database = saved_state.Database<State>.new()
 // Runs `apply` on a copy of the latest State, and waits until its edits are on disk. If it fails,
 // they're discarded. Changes run one at a time.
 pub fn change(apply: pure fn(edit State) fails Refusal uses nothing) {
-  database.change(rules.no_caller(), (state, _) => apply(edit state))
+  stoppable(() => database.change(rules.no_caller(), (state, _) => apply(edit state)))
 }

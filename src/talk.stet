@@ -6,6 +6,7 @@ import server/listener
 import ./commands { Session }
 import ./protocol
 import ./refusal { Limit, Refusal }
+import ./work { stoppable }
 
 pub const options: listener.Options = listener.Options {
   idle_timeout: 30m,
@@ -18,14 +19,14 @@ pub fn handle_connection(edit connection: listener.Connection) {
   loop {
     connection.mark_idle()  // A shutdown doesn't wait for a connection that is between requests.
     line = connection.read_line(Limit.line_bytes.max)
-    reply = session.run(protocol.parse(line)) catch e {
+    reply = session.run(stoppable(() => protocol.parse(line))) catch e {
       match e {
         // The client may be speaking another protocol, so its later lines mustn't run as commands.
         Refusal(:unknown) => return connection.send("{Refusal.unknown.reply()}\n")
         Refusal(refusal) => refusal.reply()
         tasks.StopReport(report) => {
           Log.line("a request was stopped: {report}")
-          if report.reason is :panic { "ERR internal" } else { Refusal.unavailable.reply() }
+          reply_to_stop(report)
         }
         error.Error(failure) => {
           Log.line("can't save a change: {failure}")
@@ -36,6 +37,12 @@ pub fn handle_connection(edit connection: listener.Connection) {
 
     connection.send("{reply}\n")
   }
+}
+
+// A write may be stopped after it has been handed to the disk.
+fn reply_to_stop(report: tasks.StopReport) -> Text {
+  if report.had_side_effect { return "ERR uncertain" }
+  if report.reason is :panic { "ERR internal" } else { Refusal.unavailable.reply() }
 }
 
 // The listener calls this whenever a connection ends, unless handle_connection returned normally.
