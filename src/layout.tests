@@ -65,6 +65,17 @@ test "outlines may cross where holes pinch both zones to a point" {
     == points.map(point => model.holder(map, point) else "-")
 }
 
+// These cross at (0, 0) and (0, 20), where each outline has a notch that touches a side of its
+// hole.
+const notched = "0 0 4 -1 12 -1 12 21 4 21 0 20 -4 21 -12 21 -12 -1 -4 -1, -10 0 10 0 10 20 -10 20"
+const linked = "0 0 1 4 1 16 0 20 1 24 1 31 -21 31 -21 -11 1 -11 1 -4, 0 -10 0 30 -20 30 -20 -10"
+
+test "holes' rims may cross where notches pinch both zones to a point" {
+  map = [rings_of(notched), rings_of(linked)]
+  expect not model.do_overlap(map[0], map[1])
+  expect verdict(map) == "OK"
+}
+
 test "zones that are pinched by random holes are refused just when the model finds an overlap" {
   var rng = random.new(15), accepted = 0, refused = 0
   for _ in 0..1_500 {
