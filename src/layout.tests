@@ -99,6 +99,57 @@ test "zones that are pinched by random holes are refused just when the model fin
   expect accepted > 100 and refused > 100
 }
 
+// How far the outline and the hole bend away from a pinch. One of them may go straight through it.
+fn random_bend(edit rng: random.Rng) -> (Int, Int) { [(1, 0), (0, 1), (1, 1)][rng.below(3)] }
+
+fn without_straight_corners(ring: [Point]) -> List<Point> {
+  List
+    .filled_by(ring.size, i => i)
+    .filter(i => {
+      grid.side(ring[(i + ring.size - 1) % ring.size], ring[i], ring[(i + 1) % ring.size]) != 0
+    })
+    .map(i => ring[i])
+}
+
+// Two zones that pass through each other like links of a chain, at (0, 0) and (0, 20).
+fn random_links(edit rng: random.Rng, by: [Int; 4]) -> List<Rings> {
+  var bends = List<(Int, Int)>()
+  for _ in 0..5 { bends.push(random_bend(edit rng)) }
+  [a, b, c, d, e] = bends else panic("there are five")
+  [
+    "-12 {-a.0} 0 0 12 {-a.0} 12 {20 + b.0} 0 20 -12 {20 + b.0},"
+      + "-10 {a.1} 0 0 10 {a.1} 10 {20 - b.1} 0 20 -10 {20 - b.1}",
+    "{c.0} -12 0 0 {d.0} 10 0 20 {e.0} 32 -22 32 -22 -12,"
+      + "{-c.1} -10 0 0 {-d.1} 10 0 20 {-e.1} 30 -20 30 -20 -10",
+  ].map(text => skewed(text, by).map(ring => without_straight_corners(ring)))
+}
+
+test "whichever rings have the corner at a pinch, zones are refused just if they share ground" {
+  var rng = random.new(17), accepted = 0, refused = 0
+  for _ in 0..600 {
+    by = [rng.below(3) - 1, rng.below(3) - 1, rng.below(3) - 1, rng.below(3) - 1]
+    if by[0] * by[3] == by[1] * by[2] { continue }
+    var map = random_links(edit rng, by)
+    if rng.below(3) == 0 {
+      (dx, dy) = (rng.below(3) - 1, rng.below(3) - 1)
+      map[1] = map[1].map(ring => ring.map(p => Point { x: p.x + dx, y: p.y + dy }))
+    }
+
+    if model.do_overlap(map[0], map[1]) {
+      expect (map, verdict(map)) == (map, "ERR overlap z0 z1")
+      refused += 1
+    } else {
+      expect (map, verdict(map)) == (map, "OK")
+      points = List.filled_by(49, i => Point { x: i / 7 - 3, y: i % 7 - 3 })
+      expect holders(zones_of(map), points).map(name => names.or_dash(name))
+        == points.map(point => model.holder(map, point) else "-")
+      accepted += 1
+    }
+  }
+
+  expect accepted > 200 and refused > 50
+}
+
 test "the thinnest sliver is an overlap, at the ends of the grid" {
   lower = rings_of("-1000000000 -1000000000 1000000000 -1000000000 1000000000 999999999")
   touching = rings_of("-1000000000 -1000000000 1000000000 999999999 0 1000000000")
