@@ -21,7 +21,7 @@ SPEC.md is a short brief. These are the choices that its owner is likeliest to w
 ## Other rules
 - A ring may go either way round, and may repeat a corner straight away or at its end. SHAPE gives outlines counterclockwise and holes clockwise, without the repeats.
 - A hole may touch the outline or another hole at single points, even if that cuts the zone in two. Its rim belongs to the zone.
-- Two outlines may cross at a point where holes pinch both zones to nothing, since the zones then share no ground.
+- Two zones' borders, whether outlines or rims, may cross at a point where both zones are pinched to nothing, since the zones then share no ground.
 - A zone has one outline, so a territory in separate parts needs a zone for each.
 - Zones in a draft may overlap until PREVIEW or COMMIT, so that a border can be moved one side at a time.
 - A refused DRAW doesn't stop a later COMMIT of the rest of the draft. So read each reply before you commit.

@@ -60,11 +60,12 @@ fn first_owner(stop: Stop) -> Size? {
 
 // Fails with the names of two zones whose interiors overlap, if there are any.
 pub fn check_no_overlap(zones: [Zone]) {
-  // Where a hole touches an edge, the zone has no width, so another can cross it without
-  // overlapping.
+  // Where two of a zone's rings touch, it has no width, so another can cross it without
+  // overlapping. That's always at a corner of one of them, which may be the outline.
   var pinches = Set<Point>()
   for zone in zones {
-    for hole in zone.shape.rings[1..] { pinches.extend(hole) }
+    if zone.shape.rings.size == 1 { continue }
+    for ring in zone.shape.rings { pinches.extend(ring) }
   }
 
   sweep(all_edges(zones), [], stop => {
