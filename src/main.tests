@@ -213,6 +213,15 @@ test "the distance across the whole grid is right to three places" {
   })
 }
 
+test "a distance that's just short of half a thousandth is rounded down" {
+  with_server(() => {
+    commit("DRAW corner 0 0 -5 0 0 -5")
+
+    // It's 400,000.00049999999969.
+    expect send("bo", "NEAREST 400000 20") == "OK corner 400000.000 -5 0 0 0"
+  })
+}
+
 test "ZONES lists a thousand names, and then goes on from the last" {
   with_server(() => {
     names = List.filled_by(1_001, i => "z{i.zero_pad(4)}")
