@@ -23,6 +23,18 @@ pub fn Distance.is_less_than(self, other: Distance) -> Bool {
 // Only for showing.
 pub fn Distance.to_float(self) -> F64 { (F64(@whole) + F64(@remainder) / F64(@denominator)).sqrt() }
 
+// Whether the distance is less than this many halves of a thousandth.
+spec fn Distance.is_under(self, halves: Int) -> Bool {
+  halves > 0 and 2_000 * 2_000 * @numerator() < halves * halves * @denominator
+}
+
+// The nearest whole number of thousandths.
+pub fn Distance.thousandths(self) -> Int {
+  claim @is_under(2 * result + 1) and not @is_under(2 * result - 1)
+
+  (@to_float() * 1_000.0).round().to_int() else panic("it's on the grid")
+}
+
 // The square of the distance to the nearest point of the bounds.
 pub spec fn squared_gap(point: Point, bounds: Bounds) -> Int {
   gap(point.x, bounds.left, bounds.right) * gap(point.x, bounds.left, bounds.right)

@@ -6,12 +6,15 @@ import ./state { State }
 
 const zones_per_page = 1_000
 
+type ThreePlaces = Decimal(3)
+
 pub fn run(state: State, query: Query) -> Text {
   match query {
     :locate(point) => "OK {names.or_dash(state.zones.holder(point))}"
     :nearest(point) => {
       border = state.zones.nearest_border(point) else return "OK -"
-      "OK {border.zone} {border.distance.to_float().to_fixed(3)} {border.edge.start} {border.edge.end}"
+      distance = ThreePlaces.units(border.distance.thousandths())
+      "OK {border.zone} {distance} {border.edge.start} {border.edge.end}"
     }
     :address(name) => {
       point = state.addresses.point_of(name)
