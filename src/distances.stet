@@ -20,9 +20,6 @@ pub fn Distance.is_less_than(self, other: Distance) -> Bool {
   i128(@remainder) * other.denominator < i128(other.remainder) * @denominator
 }
 
-// Only for showing.
-pub fn Distance.to_float(self) -> F64 { (F64(@whole) + F64(@remainder) / F64(@denominator)).sqrt() }
-
 // Whether the distance is less than this many halves of a thousandth.
 spec fn Distance.is_under(self, halves: Int) -> Bool {
   halves > 0 and 2_000 * 2_000 * @numerator() < halves * halves * @denominator
@@ -32,7 +29,10 @@ spec fn Distance.is_under(self, halves: Int) -> Bool {
 pub fn Distance.thousandths(self) -> Int {
   claim @is_under(2 * result + 1) and not @is_under(2 * result - 1)
 
-  (@to_float() * 1_000.0).round().to_int() else panic("it's on the grid")
+  squared_halves = @whole * 4_000_000 + i128(@remainder) * 4_000_000 / @denominator
+  var count = Int(@whole).isqrt() * 1_000
+  while square(2 * count + 1) <= squared_halves { count += 1 }
+  count
 }
 
 // The square of the distance to the nearest point of the bounds.

@@ -6,6 +6,10 @@ fn shape_of(rings: Rings) -> Frozen<Shape> {
   Frozen.of(Shape(rings[0], rings[1..]) catch _ { panic("not a valid shape") })
 }
 
+fn as_float(distance: Distance) -> F64 {
+  (F64(distance.whole) + F64(distance.remainder) / F64(distance.denominator)).sqrt()
+}
+
 // The width of the maps below, before they're moved to straddle the index's largest cells.
 const width = 14
 
@@ -67,7 +71,7 @@ test "every point of a random map has the nearest border that the model says" {
       border = zones.nearest_border(point) else panic("the map isn't empty")
       (name, distance) = model.nearest(map, point)
       expect (point, "{border.zone}") == (point, name)
-      expect (border.distance.to_float() - distance).abs() < 1e-9
+      expect (as_float(border.distance) - distance).abs() < 1e-9
       expect (model.distance_to_segment(border.edge.start, border.edge.end, point) - distance).abs()
         < 1e-9
     }
@@ -131,7 +135,7 @@ test "anywhere on the grid, the nearest border is exactly the model's" {
 
       over = distance.whole * distance.denominator + distance.remainder
       expect wide.Squared { over, under: distance.denominator }.compare(least) == 0
-      expect (distance.to_float() - (F64(least.over) / F64(least.under)).sqrt()).abs() < 1e-5
+      expect (as_float(distance) - (F64(least.over) / F64(least.under)).sqrt()).abs() < 1e-5
     }
   }
 }
