@@ -1,67 +1,11 @@
 #!/usr/bin/env python3
-"""Runs the built server at its limits, over real sockets. The runner sets PROGRAM and PORT."""
+"""Runs the built server at its limits, over real sockets."""
 import concurrent.futures
 import contextlib
-import os
-import socket
-import subprocess
 import threading
 import time
 
-PORT = int(os.environ["PORT"])
-
-
-class Server:
-    def __init__(self, folder, **settings):
-        self.environment = os.environ | settings
-        self.command = [os.environ["PROGRAM"], "--listen", f"127.0.0.1:{PORT}", "--data", folder]
-
-    def __enter__(self):
-        self.process = subprocess.Popen(self.command, stdout=subprocess.PIPE, env=self.environment)
-        assert self.process.stdout.readline().startswith(b"listening")
-        return self
-
-    def __exit__(self, *_):
-        self.process.kill()
-        self.process.wait()
-
-
-class Client:
-    def __init__(self):
-        self.socket = socket.create_connection(("127.0.0.1", PORT), timeout=120)
-        self.replies = self.socket.makefile()
-
-    def read(self):
-        return self.replies.readline().rstrip("\n")
-
-    def ask(self, request):
-        self.socket.sendall(f"{request}\n".encode())
-        return self.read()
-
-    def expect(self, request, expected="OK"):
-        start = time.monotonic()
-        reply = self.ask(request)
-        assert reply == expected, f"{request[:60]} gave {reply[:200]!r}, not {expected[:200]!r}"
-        if (elapsed := time.monotonic() - start) > 0.5:
-            print(f"{elapsed:.1f} s: {request[:30]}", flush=True)
-
-    def ask_all(self, requests):
-        """Sends the requests without waiting for their replies."""
-        text = "".join(f"{request}\n" for request in requests).encode()
-        sender = threading.Thread(target=self.socket.sendall, args=[text])
-        sender.start()
-        replies = [self.read() for _ in requests]
-        sender.join()
-        return replies
-
-    def commit(self, edits):
-        assert set(self.ask_all(["BEGIN", *edits])) == {"OK"}
-        self.expect("COMMIT")
-
-    def register_a_million(self, point_of):
-        for first in range(0, 1_000_000, 5_000):
-            batch = ("a%d %d %d" % (i, *point_of(i)) for i in range(first, first + 5_000))
-            self.expect("REGISTER " + " ".join(batch))
+from harness import Client, Server, comb
 
 
 @contextlib.contextmanager
@@ -139,17 +83,6 @@ def many_zones():
         assert server.process.wait(60) == 0
 
 
-def comb(number):
-    """A zone of 100,000 corners, nearly all of whose edges are a million long and side by side.
-    Its teeth start further east the lower they are, which is the worst order for a sweep."""
-    bottom = number * 200_000
-    corners = [(2_000_000, bottom), (2_000_000, bottom + 199_996)]
-    for tooth in reversed(range(49_999)):
-        y = bottom + tooth * 4
-        corners += [(-y // 4, y + 2), (1_000_000, y)]
-    return " ".join(f"{x} {y}" for x, y in corners)
-
-
 def many_corners():
     """The most corners, with a million addresses among them."""
     with Server("combs"):
@@ -187,107 +120,5 @@ def many_corners():
         client.expect("DRAW long " + "1" * (4 << 20), "ERR limit line_bytes 4194304")
 
 
-def too_many_previews():
-    """Previews that don't fit in memory are refused, and their sessions stay open."""
-    with Server("crowded", STET_MEMORY=str(800 << 20)):
-        Client().register_a_million(lambda i: (i % 1000, i // 1000))
-        editors = [Client() for _ in range(6)]
-        for editor in editors:
-            editor.expect("BEGIN")
-            editor.expect("DRAW all -9 -9 9999 -9 -9 9999")
-
-        with concurrent.futures.ThreadPoolExecutor(len(editors)) as pool:
-            replies = set(pool.map(lambda editor: editor.ask("PREVIEW"), editors))
-        assert replies == {"OK 1000000 stranded 0 lost 0 gained 1000000", "ERR unavailable"}, replies
-        for editor in editors:
-            editor.expect("ABORT")
-
-
-STREET = "-1000001 0 -999999 0 -1000000 99999"
-
-
-def register_a_street(client):
-    for first in range(0, 20_000, 5_000):
-        client.expect("REGISTER " + " ".join(f"a{i} -1000000 {i}" for i in range(first, first + 5_000)))
-
-
-def begin_beside_combs(editor):
-    """Previews a small draft that has to be checked against all of the combs' corners."""
-    editor.expect("BEGIN")
-    editor.expect(f"DRAW street {STREET}")
-    editor.expect("DRAW fence 2000000 0 2000001 0 2000001 600000")
-    editor.expect("PREVIEW", "OK 20000 stranded 0 lost 0 gained 20000")
-
-
-@contextlib.contextmanager
-def memory_filled():
-    """Other sessions hold previews of the street, until the server has no room for another."""
-    others = []
-    for _ in range(200):
-        others.append(Client())
-        if others[-1].ask_all(["BEGIN", f"DRAW street {STREET}", "PREVIEW"])[-1] == "ERR unavailable":
-            break
-    else:
-        raise AssertionError("memory never ran short")
-    yield
-    for other in others:
-        other.expect("ABORT")
-
-
-def commit_without_room():
-    """A commit that doesn't fit in memory is refused, and goes through once there's room."""
-    with Server("tight", STET_MEMORY=str(200 << 20)):
-        editor = Client()
-        editor.commit([f"DRAW comb{i} {comb(i)}" for i in range(3)])
-        register_a_street(editor)
-        begin_beside_combs(editor)
-        with memory_filled():
-            editor.expect("COMMIT PREVIEWED", "ERR unavailable")
-            editor.expect("STATUS", "OK zones 3 addresses 20000")
-        editor.expect("COMMIT PREVIEWED")
-        editor.expect("ADDRESS a7", "OK -1000000 7 street")
-
-
-def any_request_without_room():
-    """When memory is short, each kind of request gets its usual reply or is refused, and a refusal
-    leaves the map and the session as they were."""
-    requests = [
-        ("LOCATE 5 2", "OK comb0"),
-        ("NEAREST 2000002 5", "OK comb0 2.000 2000000 0 2000000 199996"),
-        ("ADDRESS a7", "OK -1000000 7 -"),
-        ("SHAPE comb1", f"OK {comb(1)}"),
-        ("ZONES comb2", "OK 0"),
-        ("PAGE 19999 1", "OK 1"),
-        ("PAGE" + " 1" * 2_000_000, "ERR syntax"),
-        ("REGISTER" + " a7 -1000000 7" * 5_000, "OK"),
-        ("REGISTER" + " a 1 1" * 600_000, "ERR limit batch_addresses 5000"),
-        ("UNREGISTER nobody", "ERR missing"),
-        ("DRAW long" + " 1 1" * 1_000_000, "ERR limit zone_corners 100000"),
-        (f"DRAW comb3 {comb(3)} 0 900000", "ERR limit zone_corners 100000"),
-        ("DROP nowhere", "ERR missing"),
-        ("PREVIEW", "OK 20000 stranded 0 lost 0 gained 20000"),
-        ("COMMIT PREVIEWED", "ERR unavailable"),
-        ("COMMIT", "ERR unavailable"),
-    ]
-    with Server("tighter", STET_MEMORY=str(200 << 20)):
-        editor = Client()
-        editor.commit([f"DRAW comb{i} {comb(i)}" for i in range(3)])
-        register_a_street(editor)
-        begin_beside_combs(editor)
-        with memory_filled():
-            for request, usual in requests:
-                reply = editor.ask(request)
-                assert reply in (usual, "ERR unavailable"), f"{request[:60]} gave {reply[:200]!r}"
-                if reply == "OK 1":
-                    assert editor.read() == "gained a9999 -1000000 9999 - street"
-                editor.expect("BEGIN", "ERR in_session")
-                editor.expect("STATUS", "OK zones 3 addresses 20000")
-        editor.expect("COMMIT PREVIEWED")
-        editor.expect("STATUS", "OK zones 5 addresses 20000")
-
-
 many_zones()
 many_corners()
-too_many_previews()
-commit_without_room()
-any_request_without_room()
