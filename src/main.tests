@@ -292,6 +292,24 @@ test "an address that's registered during a previewed commit either stops it or 
   })
 }
 
+// ## Refused edits
+
+// The map that the tests below start from.
+fn draw_the_village() {
+  draw_west_and_east()
+  expect send("owner", "REGISTER bakery 1 5 school 8 5 mill 17 5") == "OK"
+}
+
+test "half of a redraw isn't committed, even if the client doesn't wait for the replies" {
+  with_server(() => {
+    draw_the_village()
+    expect send("ann", "BEGIN\nDRAW west {strip(0, 6)}\nDRAW east 6 0 20 10 20 0 6 10\nCOMMIT")
+      == "OK\nOK\nERR crossing\nERR incomplete east"
+    expect send("ann", "ADDRESS school") == "OK 8 5 west"
+    expect send("ann", "DRAW east {strip(6, 20)}\nCOMMIT\nADDRESS school") == "OK\nOK\nOK 8 5 east"
+  })
+}
+
 // ## Against a plain server
 
 // With so few zones, addresses and places, the clients keep getting in each other's way.
