@@ -2,7 +2,7 @@
 import random
 import tasks
 import server/scenarios { close, power_loss, set_disk_fault, start, write_bytes }
-import ./plain_server { Action, Strip }
+import ./plain_server { Action, Slip, Strip }
 
 with scenarios
 
@@ -317,7 +317,7 @@ fn random_action(edit rng: random.Rng) -> Action {
   zone = "z{rng.below(4)}"
   address = "a{rng.below(8)}"
   left = rng.below(12)
-  match rng.below(32) {
+  match rng.below(36) {
     0 => :begin
     1..=5 => :draw(zone, Strip { left, right: left + 1 + rng.below(4) })
     6..=7 => :drop(zone)
@@ -330,6 +330,8 @@ fn random_action(edit rng: random.Rng) -> Action {
     28 => :unregister(address)
     29 => :address(address)
     30 => :shape(zone)
+    31..=32 => :slip(zone, Slip.all[rng.below(Slip.all.size)])
+    33..=34 => :overlook
     else => :status
   }
 }
@@ -358,7 +360,8 @@ test "clients that take turns get a plain server's replies, through disconnectio
       }
     }
 
-    expect refusals.keys().sorted()
-      == ["conflict", "in_session", "missing", "no_preview", "no_session", "overlap", "stale"]
+    expect refusals.keys().sorted().join(" ")
+      == "conflict crossing hole in_session incomplete missing no_preview no_session overlap short "
+        + "stale syntax"
   })
 }

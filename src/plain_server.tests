@@ -10,10 +10,26 @@ pub Strip is Shown {
   fn text(self) -> Text { "{@left} 0 {@right} 0 {@right} 10 {@left} 10" }
 }
 
+// Requests that are always refused. In a line, Z stands for a zone's name. The last column is what
+// that leaves owed, if anything.
+pub table Slip | line: Str                                   | reason: Str | owes: Str {
+  short        | "DRAW Z 0 0 1 1"                            | "short"     | "Z"
+  crossing     | "draw Z 0 0 9 9 9 0 0 9"                    | "crossing"  | "Z"
+  hole         | "DRAW Z 0 0 9 0 0 9 HOLE 20 20 29 20 20 29" | "hole"      | "Z"
+  bad_number   | " DRAW  Z 0 0 9 0 0 x"                      | "syntax"    | "Z"
+  extra_word   | "Drop Z now"                                | "syntax"    | "Z"
+  bad_name     | "DRAW Z$ 0 0 9 0 0 9"                       | "syntax"    | "-"
+  no_name      | "DROP"                                      | "syntax"    | "-"
+  bad_lookup   | "SHAPE Z now"                               | "syntax"    | ""
+  bad_overlook | "OVERLOOK Z"                                | "syntax"    | ""
+}
+
 pub type Action =
   | begin
   | draw(Text, Strip)
   | drop(Text)
+  | slip(Text, Slip)
+  | overlook
   | preview
   | page
   | commit
@@ -30,6 +46,8 @@ pub fn Action.line(self) -> Text {
     :begin => "BEGIN"
     :draw(zone, strip) => "DRAW {zone} {strip}"
     :drop(zone) => "DROP {zone}"
+    :slip(zone, slip) => slip.line.replace("Z", zone)
+    :overlook => "OVERLOOK"
     :preview => "PREVIEW"
     :page => "PAGE 0 99"
     :commit => "COMMIT"
@@ -48,6 +66,7 @@ pub type Session {
   found_on_map: Set<Text> = Set(),  // the zones that were there when it first edited them
   drawn_since: Set<Text> = Set(),   // the zones that others have drawn since it began
   preview: List<Text>? = none,
+  owed: Set<Text> = Set(),
 }
 
 pub type Server {
@@ -76,6 +95,16 @@ pub fn Server.run(edit self, client: Str, action: Action) -> List<Text> {
     :abort => if @sessions.swap_remove(client) is none { return ["ERR no_session"] }
     :draw(zone, strip) => return [@change_draft(client, zone, strip)]
     :drop(zone) => return [@change_draft(client, zone, none)]
+    :slip(zone, slip) => {
+      edit session = @sessions.get(client)
+        else return [if slip.reason == "syntax" { "ERR syntax" } else { "ERR no_session" }]
+      if slip.owes != "" { session.owed.add(slip.owes.replace("Z", zone)) }
+      return ["ERR {slip.reason}"]
+    }
+    :overlook => {
+      edit session = @sessions.get(client) else return ["ERR no_session"]
+      session.owed.clear()
+    }
     :preview => return @preview(client)
     :page => {
       session = @sessions.get(client) else return ["ERR no_session"]
@@ -104,7 +133,12 @@ fn Server.redrawn(self, session: Session) -> Map<Text, Strip> {
 
 fn Server.change_draft(edit self, client: Str, zone: Str, strip: Strip?) -> Text {
   var session = @sessions.get(client) else return "ERR no_session"
-  if strip is none and not @redrawn(session).has(zone) { return "ERR missing" }
+  if strip is none and not @redrawn(session).has(zone) {
+    @sessions[client].owed.add(zone)
+    return "ERR missing"
+  }
+
+  session.owed.swap_remove(zone)
   if not session.edits.has(zone) and @zones.has(zone) { session.found_on_map.add(zone) }
   session.edits[zone] = strip
 
@@ -170,6 +204,7 @@ fn Server.preview(edit self, client: Str) -> List<Text> {
 fn Server.commit(edit self, client: Str, as_previewed: Bool) -> List<Text> {
   session = @sessions.get(client) else return ["ERR no_session"]
   if as_previewed and session.preview is none { return ["ERR no_preview"] }
+  if session.owed.keys().sorted().first() is some(name) { return ["ERR incomplete {name}"] }
   faults = @faults(session)
   if not faults.is_empty() { return faults }
   if as_previewed and session.preview != @moves(session) { return ["ERR stale"] }
