@@ -5,6 +5,7 @@ import server/config
 import server/saved_state
 import ./drafts { Draft }
 import ./names
+import ./owed { Owed }
 import ./previews { Kind, Move, Preview }
 import ./protocol { Request }
 import ./queries
@@ -18,6 +19,7 @@ import ./zones { Zones }
 pub type Session {
   draft: Draft? = none,
   preview: Frozen<Preview>? = none,  // always of the draft as it is now
+  owed: Owed = Owed.new(),
 }
   claim @preview is none or @draft is not none
 
@@ -27,8 +29,15 @@ spec fn is_write(request: Request) -> Bool {
   request is :register(_) | :unregister(_) | :commit | :commit_previewed
 }
 
-// Returns the reply, without its last newline.
-pub fn Session.run(edit self, request: Request) -> Text {
+// Returns the reply to a line, without its last newline.
+pub fn Session.answer(edit self, line: [u8]) -> Text {
+  @run(stoppable(() => protocol.parse(line))) catch e {
+    if @draft is not none and protocol.is_edit(line) { @owed.add(protocol.edited_zone(line)) }
+    fail e
+  }
+}
+
+fn Session.run(edit self, request: Request) -> Text {
   // A draft stays in its session until it's committed, and a write is one change, saved before its
   // OK.
   claim if not is_write(request) { change never called }
@@ -64,11 +73,17 @@ pub fn Session.run(edit self, request: Request) -> Text {
       shape = compute(() => Frozen.of(Shape(outline, holes)))
       draft.draw(name, shape, is_on_map: database.state().zones.has(name))
       @preview = none
+      @owed.settle(name)
     }
     :drop(name) => {
       edit draft = @draft else fail Refusal.no_session
       draft.drop(name, is_on_map: database.state().zones.has(name))
       @preview = none
+      @owed.settle(name)
+    }
+    :overlook => {
+      if @draft is none { fail Refusal.no_session }
+      @owed = Owed()
     }
     :preview => return @make_preview()
     :page(offset, count) => {
@@ -80,12 +95,14 @@ pub fn Session.run(edit self, request: Request) -> Text {
     }
     :commit => {
       draft = @draft else fail Refusal.no_session
+      @owed.check_none()
       change(state => state.zones.commit(draft))
       self = Session()
     }
     :commit_previewed => {
       draft = @draft else fail Refusal.no_session
       shown = @preview else fail Refusal.no_preview
+      @owed.check_none()
       change(state => state.commit_previewed(draft, shown))
       self = Session()
     }

@@ -101,8 +101,9 @@ test "only a zone that the session can see is dropped" {
   with_server(() => {
     draw_west_and_east()
     begin("ann", "DRAW new {strip(0, 5)}\nDROP new\nDRAW west {strip(0, 5)}\nDROP west")
-    expect send("ann", "DROP {each("new", "west", "north")}") == "ERR missing"
-    expect send("ann", "COMMIT\nZONES") == "OK\nOK 1\neast"
+    name = each("new", "west", "north")
+    expect send("ann", "DROP {name}\nCOMMIT") == "ERR missing\nERR incomplete {name}"
+    expect send("ann", "OVERLOOK\nCOMMIT\nZONES") == "OK\nOK\nOK 1\neast"
   })
 }
 
@@ -307,6 +308,47 @@ test "half of a redraw isn't committed, even if the client doesn't wait for the 
       == "OK\nOK\nERR crossing\nERR incomplete east"
     expect send("ann", "ADDRESS school") == "OK 8 5 west"
     expect send("ann", "DRAW east {strip(6, 20)}\nCOMMIT\nADDRESS school") == "OK\nOK\nOK 8 5 east"
+  })
+}
+
+test "OVERLOOK lets a commit go ahead, and keeps the draft and its preview" {
+  with_server(() => {
+    draw_the_village()
+    begin("ann", "DROP west")
+    expect send("ann", "PREVIEW") == "OK 2 stranded 2 lost 0 gained 0"
+    expect send("ann", "DRAW east 0 0 20 0 20 x") == "ERR syntax"
+    expect send("ann", "COMMIT PREVIEWED") == "ERR incomplete east"
+    expect send("ann", "OVERLOOK\nCOMMIT PREVIEWED\nADDRESS bakery") == "OK\nOK\nOK 1 5 -"
+  })
+}
+
+test "each refused edit is owed until it's settled, or the session ends" {
+  with_server(() => {
+    draw_the_village()
+    expect send("ann", "BEGIN\nDROP wset\nDRAW north 0 10 5 15\nCOMMIT")
+      == "OK\nERR missing\nERR short\nERR incomplete north"
+    expect send("ann", "DRAW north 0 10 10 10 5 15\nCOMMIT") == "OK\nERR incomplete wset"
+    expect send("ann", "DRAW we$t 0 0 1 0 1 1\nCOMMIT") == "ERR syntax\nERR incomplete -"
+    expect send("ann", "ABORT\nBEGIN\nCOMMIT\nSTATUS") == "OK\nOK\nOK\nOK zones 2 addresses 3"
+  })
+}
+
+test "nothing is owed for an edit outside a session, or for another kind of request" {
+  with_server(() => {
+    draw_the_village()
+    expect send("ann", "DRAW west 0 0 1 1\nOVERLOOK") == "ERR no_session\nERR no_session"
+    expect send("ann", "BEGIN\nLOCATE 1\nUNREGISTER nobody") == "OK\nERR syntax\nERR missing"
+    expect send("ann", "DROP east\nCOMMIT\nSTATUS") == "OK\nOK\nOK zones 1 addresses 3"
+  })
+}
+
+test "what's owed is reported after a missing preview, and before an overlap" {
+  with_server(() => {
+    draw_the_village()
+    begin("ann", "DRAW west {strip(0, 12)}")
+    expect send("ann", "DRAW west 0 0 1 1\nPREVIEW") == "ERR short\nERR overlap east west"
+    expect send("ann", "COMMIT PREVIEWED\nCOMMIT") == "ERR no_preview\nERR incomplete west"
+    expect send("ann", "OVERLOOK\nCOMMIT") == "OK\nERR overlap east west"
   })
 }
 

@@ -8,6 +8,11 @@ fn is_name(text: Str) -> Bool {
     and text.bytes.all(c => c.is_letter() or c.is_digit() or c is '-' | '_' | '.' | ':' | '/')
 }
 
+// A word that isn't a name is never copied, however long it is.
+pub fn from_word(word: Str) -> Name? {
+  if is_name(word) { word } else { none }
+}
+
 pub fn or_dash(zone: Name?) -> Text {
   if zone is some(name) { name } else { "-" }
 }

@@ -20,6 +20,7 @@ pub type Request =
   | begin
   | draw(name: Name, outline: Ring, holes: List<Ring>)
   | drop(Name)
+  | overlook
   | preview
   | page(offset: Size, count: Size)
   | commit
@@ -43,6 +44,7 @@ pub fn parse(line: [u8]) -> Request {
     "BEGIN" => alone(:begin, arguments)
     "DRAW" => parse_draw(arguments)
     "DROP" => :drop(only_name(arguments))
+    "OVERLOOK" => alone(:overlook, arguments)
     "PREVIEW" => alone(:preview, arguments)
     "PAGE" => parse_page(arguments)
     "COMMIT" => match arguments {
@@ -54,12 +56,25 @@ pub fn parse(line: [u8]) -> Request {
   }
 }
 
+// Whether a line is a DRAW or a DROP, whatever its arguments. This and `edited_zone` copy no more
+// than a name, so they work even if there wasn't the memory to parse the line.
+pub fn is_edit(line: [u8]) -> Bool {
+  line.words().first() is some(command)
+    and (command.equals_no_case_ascii("DRAW") or command.equals_no_case_ascii("DROP"))
+}
+
+// The zone that a DRAW or a DROP names, or none if it has no valid name.
+pub fn edited_zone(line: [u8]) -> Name? {
+  word = try line.words().get(1)
+  names.from_word(try word.utf8())
+}
+
 fn alone(take request: Request, arguments: [Str]) -> Request {
   if not arguments.is_empty() { fail Refusal.syntax }
   request
 }
 
-fn parse_name(word: Str) -> Name { Name.of(word) else fail Refusal.syntax }
+fn parse_name(word: Str) -> Name { names.from_word(word) else fail Refusal.syntax }
 
 fn only_name(words: [Str]) -> Name {
   [word] = words else fail Refusal.syntax

@@ -21,6 +21,7 @@ test "a missing, extra or malformed argument is refused" {
     "PAGE 0 -5",
     "ZONES a b",
     "BEGIN now",
+    "OVERLOOK west",
     "COMMIT PREVIEW",
   )
   expect verdict(line) == "ERR syntax"
@@ -42,6 +43,20 @@ test "a request may be at its limit, but not over it" {
 test "a DRAW with no corners has an empty outline" {
   expect parse("DRAW a") == :draw("a", [], [])
   expect parse("draw a hole") == :draw("a", [], [[]])
+}
+
+test "an edit and its zone are told from a line just as the parser tells them" {
+  gap = each(" ", "\t ", "\r", "\u{c}")
+  (command, rest) = each(("DRAW", "0 0"), ("dRaW", ""), ("drop", ""), ("SHAPE", ""))
+  line = "{gap}{command}{gap}West.1{gap}{rest}"
+  expect is_edit(line) == (parse(line) is :draw("West.1", _, _) | :drop("West.1"))
+  expect edited_zone(line) == "West.1"
+}
+
+test "an edit with no valid name is still an edit" {
+  word: List<u8> = each([], ['-'], ['a', 0xff], List.filled(65, 'a'))
+  line = concat(["{each("DRAW", "DROP")} ", word])
+  expect is_edit(line) and edited_zone(line) is none
 }
 
 type Word = register | draw | page | commit | zones | nearest | hole | previewed

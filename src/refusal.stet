@@ -1,6 +1,6 @@
 import ./names { Name }
 
-// Why a request was refused. A refused request changes nothing.
+// Why a request was refused. A refused request changes neither the map nor a draft.
 pub type Refusal =
   | unknown              // There's no such command.
   | syntax               // An argument is missing, extra, malformed or out of range.
@@ -13,6 +13,7 @@ pub type Refusal =
   | no_session           // The command needs a BEGIN first.
   | in_session           // A session is already open.
   | no_preview           // There has been no PREVIEW since the draft was last edited.
+  | incomplete(Name?)    // An edit of this zone was refused, and hasn't been settled.
   | stale                // The draft would no longer do what its preview listed.
   | unavailable          // The server is too busy, or is short of memory or disk.
   | limit(Limit)
@@ -47,6 +48,7 @@ pub fn Refusal.reply(self) -> Text {
     :no_session => "ERR no_session"
     :in_session => "ERR in_session"
     :no_preview => "ERR no_preview"
+    :incomplete(zone) => "ERR incomplete {names.or_dash(zone)}"
     :stale => "ERR stale"
     :unavailable => "ERR unavailable"
     :limit(limit) => "ERR limit {limit.name} {limit.max}"

@@ -4,9 +4,7 @@ import net
 import tasks
 import server/listener
 import ./commands { Session }
-import ./protocol
 import ./refusal { Limit, Refusal }
-import ./work { stoppable }
 
 pub const options: listener.Options = listener.Options {
   idle_timeout: 30m,
@@ -19,7 +17,7 @@ pub fn handle_connection(edit connection: listener.Connection) {
   loop {
     connection.mark_idle()  // A shutdown doesn't wait for a connection that is between requests.
     line = connection.read_line(Limit.line_bytes.max)
-    reply = session.run(stoppable(() => protocol.parse(line))) catch e {
+    reply = session.answer(line) catch e {
       match e {
         // The client may be speaking another protocol, so its later lines mustn't run as commands.
         Refusal(:unknown) => return connection.send("{Refusal.unknown.reply()}\n")

@@ -73,6 +73,8 @@ def many_zones():
         assert set(client.ask_all([f"DROP z{c}.{r}" for c in range(400) for r in range(25)])) == {"OK"}
         client.expect("DROP z0.25", "ERR limit draft_zones 10000")
         client.expect("PREVIEW", "OK 100000 stranded 100000 lost 0 gained 0")
+        client.expect("COMMIT PREVIEWED", "ERR incomplete z0.25")
+        client.expect("OVERLOOK")
         client.expect("COMMIT PREVIEWED")
 
     with Server("many") as server:
@@ -97,6 +99,8 @@ def many_corners():
             client.expect(f"DRAW comb{i} {comb(i)}")
         client.expect(f"DRAW extra {square(-5, -5)}", "ERR limit draft_corners 500000")
         client.expect("PREVIEW", "OK 250000 stranded 0 lost 0 gained 250000")
+        client.expect("COMMIT PREVIEWED", "ERR incomplete comb0")
+        client.expect("OVERLOOK")
         client.expect("COMMIT PREVIEWED")
         client.expect("SHAPE comb19", f"OK {comb(19)}")
         client.expect("LOCATE 5 2", "OK comb0")

@@ -69,7 +69,7 @@ def commit_without_room():
 
 def any_request_without_room():
     """When memory is short, each kind of request gets its usual reply or is refused, and a refusal
-    leaves the map and the session as they were."""
+    leaves the map, the draft and its preview as they were."""
     requests = [
         ("LOCATE 5 2", "OK comb0"),
         ("NEAREST 2000002 5", "OK comb0 2.000 2000000 0 2000000 199996"),
@@ -85,6 +85,8 @@ def any_request_without_room():
         (f"DRAW comb3 {comb(3)} 0 900000", "ERR limit zone_corners 100000"),
         ("DROP nowhere", "ERR missing"),
         ("PREVIEW", "OK 20000 stranded 0 lost 0 gained 20000"),
+        ("COMMIT", "ERR incomplete comb3"),
+        ("OVERLOOK", "OK"),
         ("COMMIT PREVIEWED", "ERR unavailable"),
         ("COMMIT", "ERR unavailable"),
     ]
@@ -105,6 +107,24 @@ def any_request_without_room():
         editor.expect("STATUS", "OK zones 5 addresses 20000")
 
 
+def edits_without_room():
+    """An edit that's refused for want of memory is owed, as are the most names that can be."""
+    with Server("owing", STET_MEMORY=str(200 << 20)):
+        editor = Client()
+        register_a_street(editor)
+        editor.expect("BEGIN")
+        with memory_filled():
+            editor.expect("DRAW long" + " 1 1" * 1_000_000, "ERR unavailable")
+            editor.expect("COMMIT", "ERR incomplete long")
+            assert set(editor.ask_all([f"DROP {i:064}" for i in range(9_999)])) == {"ERR missing"}
+            editor.expect("COMMIT", f"ERR incomplete {0:064}")
+            editor.expect("DROP one-more", "ERR missing")
+            editor.expect("COMMIT", "ERR incomplete -")
+        editor.expect("OVERLOOK")
+        editor.expect("COMMIT")
+
+
 too_many_previews()
 commit_without_room()
 any_request_without_room()
+edits_without_room()

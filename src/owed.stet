@@ -1,0 +1,37 @@
+// The zones whose DRAW or DROP a session was refused. Its draft can't commit while it owes any.
+import ./names { Name }
+import ./refusal { Refusal }
+
+const max_names = 10_000
+
+pub type Owed {
+  names: Set<Name> = Set(),
+  has_unnamed: Bool = false,  // whether "-" is owed, which no edit settles
+}
+
+pub fn Owed.new() -> Owed { Owed {} }
+
+// `zone` is none if the edit had no valid name.
+pub fn Owed.add(edit self, zone: Name?) {
+  if zone is some(name) and (@names.size < max_names or @names.has(name)) {
+    @names.add(name)
+  } else {
+    @has_unnamed = true
+  }
+}
+
+pub fn Owed.settle(edit self, name: Name) { @names.swap_remove(name) }
+
+// Fails with the first that's owed in byte order, where "-" comes before any name.
+pub fn Owed.check_none(self) {
+  if @has_unnamed { fail Refusal.incomplete(none) }
+  if @names.is_empty() { return }
+
+  // The names aren't copied to a list, since there may be no memory to spare.
+  var first = 0
+  for at in 1..@names.size {
+    if @names.key_at(at) < @names.key_at(first) { first = at }
+  }
+
+  fail Refusal.incomplete(@names.key_at(first))
+}
