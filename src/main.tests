@@ -352,6 +352,20 @@ test "what's owed is reported after a missing preview, and before an overlap" {
   })
 }
 
+// ## Dropped zones
+
+test "a zone that someone dropped after BEGIN isn't brought back by a later DRAW" {
+  with_server(() => {
+    draw_the_village()
+    expect send("ann", "BEGIN") == "OK"
+    commit("DROP east")
+    expect send("ann", "DRAW east {strip(10, 22)}\nPREVIEW\nCOMMIT\nADDRESS mill")
+      == "OK\nERR conflict east\nERR conflict east\nOK 17 5 -"
+    expect send("ann", "ABORT\nBEGIN\nDRAW east {strip(10, 22)}\nCOMMIT\nADDRESS mill")
+      == "OK\nOK\nOK\nOK\nOK 17 5 east"
+  })
+}
+
 // ## Against a plain server
 
 // With so few zones, addresses and places, the clients keep getting in each other's way.
