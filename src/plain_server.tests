@@ -63,8 +63,8 @@ pub fn Action.line(self) -> Text {
 
 pub type Session {
   edits: Map<Text, Strip?> = Map(),
-  found_on_map: Set<Text> = Set(),  // the zones that were there when it first edited them
-  drawn_since: Set<Text> = Set(),   // the zones that others have drawn since it began
+  found_on_map: Set<Text> = Set(),   // the zones that were there when it first edited them
+  changed_since: Set<Text> = Set(),  // the zones that others have drawn or dropped since it began
   preview: List<Text>? = none,
   owed: Set<Text> = Set(),
 }
@@ -150,10 +150,7 @@ fn Server.change_draft(edit self, client: Str, zone: Str, strip: Strip?) -> Text
 }
 
 fn Server.faults(self, session: Session) -> List<Text> {
-  conflicts = session.edits.keys().filter(name => {
-    if @zones.has(name) { session.drawn_since.has(name) } else { session.found_on_map.has(name) }
-  })
-
+  conflicts = session.edits.keys().filter(name => session.changed_since.has(name))
   if not conflicts.is_empty() { return conflicts.map(name => "ERR conflict {name}") }
 
   zones = @redrawn(session)
@@ -210,8 +207,8 @@ fn Server.commit(edit self, client: Str, as_previewed: Bool) -> List<Text> {
   if as_previewed and session.preview != @moves(session) { return ["ERR stale"] }
 
   @zones = @redrawn(session)
-  drawn = session.edits.keys().filter(name => @zones.has(name))
+  changed = session.edits.keys()
   @sessions.swap_remove(client)
-  for other in @sessions.keys() { @sessions[other].drawn_since.extend(drawn) }
+  for other in @sessions.keys() { @sessions[other].changed_since.extend(changed) }
   ["OK"]
 }

@@ -352,6 +352,18 @@ pub fn Zones.commit(edit self, draft: Draft) {
       and every name, _ in draft.edits { (@rows.row(name)?.revision else @revision) == @revision }
   }
 
+  // No open session can undo this commit or an earlier one, whenever it comes to edit their zones.
+  claim if succeeds {
+    every other: Draft {
+      every name, _ in other.edits {
+        if other.base <= old @revision
+            and (draft.edits.has(name) or (old self).has_changed_under(other, name)) {
+          @has_changed_under(other, name)
+        }
+      }
+    }
+  }
+
   claim if succeeds { layout.check_no_overlap returned _ }
 
   plan = @plan(draft)
