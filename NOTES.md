@@ -8,7 +8,6 @@ SPEC.md is a short brief. These are the choices that its owner is likeliest to w
 - **What if two sessions redraw the same zone?** The second commit is refused, even if its shapes would fit, so that nobody's work is overwritten unseen.
 - **What if the map or the addresses change after a preview?** Its pages still describe the moment that it was made. A plain commit goes ahead if the shapes fit. A client can ask for one that's refused unless it does exactly what the preview listed.
 - **Who may edit?** Anyone who can connect. SPEC.md has no accounts.
-- **Should a dropped zone come back?** If someone drops a zone after your BEGIN but before you first DRAW it, your commit adds it as a new zone, without warning. Calling that a conflict would mean remembering which zones were dropped.
 - **Should one client's sessions have a quota of memory?** They have none, so idle sessions that hold large previews can get everyone's DRAW, PREVIEW and large commits refused as `unavailable`, until they end.
 
 ## Rules that must always hold
@@ -16,7 +15,7 @@ SPEC.md is a short brief. These are the choices that its owner is likeliest to w
 2. **No two zones overlap.** Zones whose interiors overlap never commit, whoever commits first. Zones that only touch may.
 3. **No outline crosses itself.** Such a zone never commits, and nor does one with a hole that isn't inside it.
 4. **The preview is exact.** It lists every address whose zone would change, once, and no other.
-5. **My draft is private, and commits whole or not at all.** It never overwrites a zone that someone else redrew meanwhile.
+5. **My draft is private, and commits whole or not at all.** It never undoes what someone else did to a zone after my BEGIN, whether they drew it or dropped it.
 6. **The nearest border really is the nearest,** however close the runner-up is.
 7. **What was confirmed is kept,** even through a crash or a power failure.
 8. **A commit never goes ahead without an edit of mine that was refused,** unless I've since edited that zone or sent OVERLOOK.
@@ -27,6 +26,7 @@ SPEC.md is a short brief. These are the choices that its owner is likeliest to w
 - Two zones' borders, whether outlines or rims, may cross at a point where both zones are pinched to nothing, since the zones then share no ground.
 - A zone has one outline, so a territory in separate parts needs a zone for each.
 - Zones in a draft may overlap until PREVIEW or COMMIT, so that a border can be moved one side at a time.
+- To DROP a zone that the draft added takes that back, so it's no longer in conflict, and isn't a drop to anyone else.
 - A refused edit owes the word after its command, if that's a valid name, whatever else is wrong with the line. So `DROP west east` owes just west.
 - Lookups, ZONES and SHAPE show the committed map, even during a session. REGISTER and UNREGISTER take effect at once, and aren't part of a draft.
 - A tie for the nearest border goes to the zone whose name sorts first. The distance is rounded to three places only in the reply.

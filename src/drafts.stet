@@ -44,7 +44,7 @@ pub fn Draft.draw(edit self, name: Name, take shape: Frozen<Shape>, is_on_map: B
   claim if fails { identical(self, old self) }
   claim @differs_only_at(old self, name)
 
-  // Drawing a zone again doesn't forget that it was there, or a commit would miss that it's gone.
+  // Drawing a zone again doesn't forget that it was there, or a DROP would only take that back.
   claim if succeeds {
     @edits.get(name) is some(drawn)
       and drawn.shape == old shape
@@ -88,12 +88,6 @@ fn Draft.set(edit self, name: Name, take new_edit: Edit) {
 }
 
 fn Edit.corners(self) -> Int { @shape?.corners() else 0 }
-
-// Whether committing an edit would undo what someone else has done to the same zone. `latest` is
-// the revision that last drew it, or none if it isn't on the map now.
-pub fn Draft.conflicts(self, zone_edit: Edit, latest: Revision?) -> Bool {
-  if latest is some(revision) { revision > @base } else { zone_edit.did_exist }
-}
 
 pub spec fn Draft.draws(self, zone: Zone) -> Bool { @edits.get(zone.name)?.shape == zone.shape }
 

@@ -366,6 +366,67 @@ test "a zone that someone dropped after BEGIN isn't brought back by a later DRAW
   })
 }
 
+test "a zone that someone added and then dropped is in conflict, until the draft takes it back" {
+  with_server(() => {
+    draw_the_village()
+    begin("ann", "DRAW north 0 10 10 10 5 15")
+    commit("DRAW north 0 10 10 10 5 15")
+    commit("DROP north")
+    expect send("ann", "COMMIT") == "ERR conflict north"
+    expect send("ann", "DROP north\nCOMMIT\nSTATUS") == "OK\nOK\nOK zones 2 addresses 3"
+  })
+}
+
+test "a dropped zone's land may be taken, and other zones added" {
+  with_server(() => {
+    draw_the_village()
+    expect send("ann", "BEGIN") == "OK"
+    commit("DROP east")
+    expect send("ann", "DRAW west {strip(0, 20)}\nDRAW north 0 10 10 10 5 15\nCOMMIT\nADDRESS mill")
+      == "OK\nOK\nOK\nOK 17 5 west"
+  })
+}
+
+test "a drop that couldn't be saved is no conflict, and doesn't wipe out an earlier one" {
+  with_server(() => {
+    draw_west_and_east()
+    begin("ann", "DRAW north {strip(-9, -5)}\nDRAW west {strip(0, 5)}")
+    commit("DRAW north {strip(-9, -5)}")
+    commit("DROP north")
+    begin("bo", "DROP west")
+    set_disk_fault(:full)
+    expect send("bo", "COMMIT") == "ERR unavailable"
+    set_disk_fault(:ok)
+    expect send("ann", "COMMIT") == "ERR conflict north"
+    expect send("ann", "DROP north\nCOMMIT") == "OK\nOK"
+  })
+}
+
+test "whatever fails, a zone that's dropped during a session isn't brought back by it" {
+  with_server(() => {
+    draw_west_and_east()
+    expect send("ann", "BEGIN") == "OK"
+    begin("bo", "DROP east")
+    simulate(() => _ = send("bo", "COMMIT\nREGISTER a 1 1"))
+
+    was_dropped = send("cy", "SHAPE east") == "ERR missing"
+    _ = send("ann", "DRAW east {strip(10, 22)}\nCOMMIT")
+    if was_dropped { expect send("cy", "SHAPE east") == "ERR missing" }
+  })
+}
+
+test "of a drop and a redraw that are sent at once, just one commits" {
+  with_server(() => {
+    draw_west_and_east()
+    expect send("ann", "BEGIN") == "OK"
+    begin("bo", "DROP east")
+    requests = [("ann", "DRAW east {strip(10, 22)}\nCOMMIT"), ("bo", "COMMIT")]
+    replies =
+      simulate(only: [], () => tasks.map(requests, ((client, lines)) => send(client, lines)))
+    expect replies == ["OK\nOK", "ERR conflict east"] or replies == ["OK\nERR conflict east", "OK"]
+  })
+}
+
 // ## Against a plain server
 
 // With so few zones, addresses and places, the clients keep getting in each other's way.

@@ -7,6 +7,7 @@ import ./bounds { Bounds, Region }
 import ./cells { Cell, CellKey }
 import ./distances { Distance }
 import ./drafts { Draft, Revision }
+import ./drops { Drops }
 import ./edges { Edge }
 import ./grid { Point }
 import ./layout { Zone }
@@ -38,6 +39,7 @@ RowIndexes is store.Indexes<Name, Row> {
 
 pub type Zones {
   rows: store.Table<Name, Row, store.InMemory, RowIndexes> = store.Table(),
+  drops: Drops = Drops.new(),
   pub readonly revision: Revision = 0,
   pub readonly corners: Int = 0,
 }
@@ -300,11 +302,11 @@ pub spec fn Zones.would_give(self, draft: Draft, point: Point, holder: Name?) ->
     })
 }
 
-// Whether the draft edits a zone that someone else has drawn since it began, or has dropped.
+// Whether the draft edits a zone that someone else has drawn since it began, or may have dropped.
 pub spec fn Zones.has_changed_under(self, draft: Draft, name: Name) -> Bool {
-  draft.edits.get(name) is some(zone_edit) and match @rows.row(name) {
+  draft.edits.has(name) and match @rows.row(name) {
     some(row) => row.revision > draft.base
-    none => zone_edit.did_exist
+    none => @drops.may_have_dropped(name, draft.base)
   }
 }
 
@@ -375,6 +377,7 @@ pub fn Zones.commit(edit self, draft: Draft) {
       @rows.put(name, Row { shape, revision: @revision })
     } else {
       @rows.remove(name)
+      @drops.record(name, @revision)
     }
   }
 
@@ -432,8 +435,13 @@ pub fn Zones.plan(self, draft: Draft) -> Plan {
 
   claim if succeeds { layout.check_no_overlap returned _ }
 
-  for name, zone_edit in draft.edits {
-    if draft.conflicts(zone_edit, @rows.get(name)?.revision) { fail Refusal.conflict(name) }
+  for name, _ in draft.edits {
+    has_changed = match @rows.get(name) {
+      some(row) => row.revision > draft.base
+      none => @drops.may_have_dropped(name, draft.base)
+    }
+
+    if has_changed { fail Refusal.conflict(name) }
   }
 
   region = @region_of(draft)
