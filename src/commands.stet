@@ -4,7 +4,7 @@ import cores
 import server/config
 import server/saved_state
 import ./drafts { Draft }
-import ./names
+import ./names { Name }
 import ./owed { Owed }
 import ./previews { Kind, Move, Preview }
 import ./protocol { Request }
@@ -22,6 +22,7 @@ pub type Session {
   owed: Owed = Owed.new(),
 }
   claim @preview is none or @draft is not none
+  claim @owed.is_empty() or @draft is not none
 
 pub fn Session.new() -> Session { Session {} }
 
@@ -29,8 +30,30 @@ spec fn is_write(request: Request) -> Bool {
   request is :register(_) | :unregister(_) | :commit | :commit_previewed
 }
 
+spec fn settles(request: Request, zone: Name?) -> Bool {
+  match request {
+    :draw(name, _, _) | :drop(name) => zone == name
+    else => request is :overlook | :abort
+  }
+}
+
 // Returns the reply to a line, without its last newline.
 pub fn Session.answer(edit self, line: [u8]) -> Text {
+  // A refusal keeps the draft, its preview and all that was owed. Only an edit's adds to that.
+  claim if fails {
+    identical(@draft, old @draft) and identical(@preview, old @preview) and every zone: Name? {
+      if (old @owed).has(zone) { @owed.has(zone) }
+    }
+  }
+
+  claim if fails {
+    if @draft is not none and protocol.is_edit(line) {
+      @owed.has(protocol.edited_zone(line)) or @owed.has(none)
+    } else {
+      identical(@owed, old @owed)
+    }
+  }
+
   @run(stoppable(() => protocol.parse(line))) catch e {
     if @draft is not none and protocol.is_edit(line) { @owed.add(protocol.edited_zone(line)) }
     fail e
@@ -45,8 +68,7 @@ fn Session.run(edit self, request: Request) -> Text {
   claim change.calls.size <= 1
   claim if succeeds and is_write(request) { change returned _ }
 
-  // A refusal leaves the session as it was, and an edit discards the preview of the draft before
-  // it.
+  // If this fails, the session is as it was. An edit discards the preview of the draft before it.
   claim if fails { identical(self, old self) }
   claim if not identical(@draft, old @draft) { @preview is none }
 
@@ -54,6 +76,14 @@ fn Session.run(edit self, request: Request) -> Text {
   claim before Zones.commit(_, draft) { identical(some(draft), old @draft) }
   claim before State.commit_previewed(_, _, shown) {
     old @preview is some(preview) and preview == shown
+  }
+
+  // Nothing is committed while an edit is owed, and it's owed until a request settles it.
+  claim before Zones.commit { (old @owed).is_empty() }
+  claim if succeeds {
+    every zone: Name? {
+      @owed.has(zone) == ((old @owed).has(zone) and not settles(request, zone))
+    }
   }
 
   claim if succeeds and request is :commit_previewed { State.commit_previewed returned _ }

@@ -89,6 +89,14 @@ fn Draft.set(edit self, name: Name, take new_edit: Edit) {
 
 fn Edit.corners(self) -> Int { @shape?.corners() else 0 }
 
+pub fn Draft.dropped(self) -> List<Name> {
+  claim every name: Name {
+    result.has(name) == (@edits.get(name) is some(zone_edit) and zone_edit.shape is none)
+  }
+
+  @edits.filter_map((name, zone_edit) => if zone_edit.shape is none { name } else { none })
+}
+
 pub spec fn Draft.draws(self, zone: Zone) -> Bool { @edits.get(zone.name)?.shape == zone.shape }
 
 // What these zones become: the ones that the draft leaves alone, and all that it draws.

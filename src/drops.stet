@@ -26,11 +26,24 @@ pub fn Drops.may_have_dropped(self, name: Name, base: Revision) -> Bool {
   @forgotten > base or (@latest.get(name) is some(revision) and revision > base)
 }
 
-pub fn Drops.record(edit self, name: Name, revision: Revision) {
-  @latest.put(name, revision)
-  if @latest.size() <= max_remembered { return }
-  for (oldest, dropped_by) in @latest.all_by(it => it.revision).limit(1).to_list() {
+// Notes the names that a commit dropped, and forgets the oldest that there's no room for.
+pub fn Drops.record(edit self, dropped: [Name], revision: Revision) {
+  // No drop is lost without a trace, and none is made up unless one has been forgotten.
+  claim every name: Name {
+    every base: Revision {
+      if base < revision {
+        @may_have_dropped(name, base)
+          == (dropped.has(name) or (old self).may_have_dropped(name, base) or @forgotten > base)
+      }
+    }
+  }
+
+  for name in dropped { @latest.put(name, revision) }
+
+  excess = @latest.size() - max_remembered
+  if excess <= 0 { return }
+  for (name, dropped_by) in @latest.all_by(it => it.revision).limit(excess).to_list() {
     @forgotten = max(@forgotten, dropped_by)
-    @latest.remove(oldest)
+    @latest.remove(name)
   }
 }

@@ -9,6 +9,15 @@ pub type Owed {
   has_unnamed: Bool = false,  // whether "-" is owed, which no edit settles
 }
 
+// Whether this name is owed, where none stands for "-".
+pub spec fn Owed.has(self, zone: Name?) -> Bool {
+  if zone is some(name) { @names.has(name) } else { @has_unnamed }
+}
+
+pub spec fn Owed.is_empty(self) -> Bool {
+  every zone: Name? { not @has(zone) }
+}
+
 pub fn Owed.new() -> Owed { Owed {} }
 
 // `zone` is none if the edit had no valid name.
@@ -24,6 +33,8 @@ pub fn Owed.settle(edit self, name: Name) { @names.swap_remove(name) }
 
 // Fails with the first that's owed in byte order, where "-" comes before any name.
 pub fn Owed.check_none(self) {
+  claim succeeds == @is_empty()
+
   if @has_unnamed { fail Refusal.incomplete(none) }
   if @names.is_empty() { return }
 

@@ -366,10 +366,24 @@ pub fn Zones.commit(edit self, draft: Draft) {
     }
   }
 
+  // It puts no other zone in conflict, except one that would be added after a drop is forgotten.
+  claim if succeeds {
+    every other: Draft {
+      every name: Name {
+        if other.base <= old @revision and @has_changed_under(other, name) {
+          draft.edits.has(name)
+            or (old self).has_changed_under(other, name)
+            or (@rows.row(name) is none and @drops.forgotten > other.base)
+        }
+      }
+    }
+  }
+
   claim if succeeds { layout.check_no_overlap returned _ }
 
   plan = @plan(draft)
   @revision += 1
+  @drops.record(draft.dropped(), @revision)
   for name, zone_edit in draft.edits {
     @corners -= @shape_of(name)?.corners() else 0
     if zone_edit.shape is some(shape) {
@@ -377,7 +391,6 @@ pub fn Zones.commit(edit self, draft: Draft) {
       @rows.put(name, Row { shape, revision: @revision })
     } else {
       @rows.remove(name)
-      @drops.record(name, @revision)
     }
   }
 
