@@ -1,14 +1,7 @@
 # Notes
 
 ## Open questions
-SPEC.md is a short brief. These are the choices that its owner is likeliest to want changed.
-
-- **Who gets a shared border?** The zone whose name comes first in byte order. A zone includes all of its own border. The other usual rule, "the zone to the east", would leave one end of a shared border in neither zone.
-- **What are "gained", "lost" and "stranded"?** An address is *gained* if it goes from no zone into one, *lost* if its zone loses it to another, and *stranded* if it's left in no zone. So each is listed once. Stranding an address doesn't stop a commit.
-- **What if two sessions redraw the same zone?** The second commit is refused, even if its shapes would fit, so that nobody's work is overwritten unseen.
-- **What if the map or the addresses change after a preview?** Its pages still describe the moment that it was made. A plain commit goes ahead if the shapes fit. A client can ask for one that's refused unless it does exactly what the preview listed.
-- **Who may edit?** Anyone who can connect. SPEC.md has no accounts.
-- **Should one client's sessions have a quota of memory?** They have none, so idle sessions that hold large previews can get everyone's DRAW, PREVIEW and large commits refused as `unavailable`, until they end.
+- **What does `DROP west east` owe?** Just west. A refused edit owes the word after its command, if that's a valid name, whatever else is wrong with the line. The alternative is to owe `-` for a DROP with extra words, so that only OVERLOOK settles it.
 
 ## Rules that must always hold
 1. **One zone for a point.** A point inside a zone belongs to it, and a point on a border that zones share belongs to exactly one of them.
@@ -21,13 +14,18 @@ SPEC.md is a short brief. These are the choices that its owner is likeliest to w
 8. **A commit never goes ahead without an edit of mine that was refused,** unless I've since edited that zone or sent OVERLOOK.
 
 ## Other rules
+- A shared border goes to the zone whose name comes first in byte order. A zone includes all of its own border.
+- An address is *gained* if it goes from no zone into one, *lost* if its zone loses it to another, and *stranded* if it's left in no zone. Stranding an address doesn't stop a commit.
+- If two sessions redraw the same zone, the second commit is refused, even if its shapes would fit.
+- A preview's pages describe the moment that it was made. A plain COMMIT doesn't recheck it, and goes ahead if the shapes fit.
+- There's no sign-in, so anyone who can connect may edit.
+- A client has no quota of memory. So idle sessions that hold large previews can get everyone's DRAW, PREVIEW and large commits refused as `unavailable`, until they end.
 - A ring may go either way round, and may repeat a corner straight away or at its end. SHAPE gives outlines counterclockwise and holes clockwise, without the repeats.
 - A hole may touch the outline or another hole at single points, even if that cuts the zone in two. Its rim belongs to the zone.
 - Two zones' borders, whether outlines or rims, may cross at a point where both zones are pinched to nothing, since the zones then share no ground.
 - A zone has one outline, so a territory in separate parts needs a zone for each.
 - Zones in a draft may overlap until PREVIEW or COMMIT, so that a border can be moved one side at a time.
 - To DROP a zone that the draft added takes that back, so it's no longer in conflict, and isn't a drop to anyone else.
-- A refused edit owes the word after its command, if that's a valid name, whatever else is wrong with the line. So `DROP west east` owes just west.
 - Lookups, ZONES and SHAPE show the committed map, even during a session. REGISTER and UNREGISTER take effect at once, and aren't part of a draft.
 - A tie for the nearest border goes to the zone whose name sorts first. The distance is rounded to three places only in the reply.
 - Several addresses may share a point. If a batch names an address twice, the last counts.
