@@ -1,7 +1,7 @@
 # Notes
 
 ## Open questions
-- **What does `DROP west east` owe?** Just west. A refused edit owes the word after its command, if that's a valid name, whatever else is wrong with the line. The alternative is to owe `-` for a DROP with extra words, so that only OVERLOOK settles it.
+- **What if I merge away a zone that my draft added, and someone has since committed a zone of that name?** Mine is taken back, as by DROP, so theirs shows on the draft's map from then on. Strictly, that adds ground to it, against rule 9. The alternative is to keep the name as dropped, which leaves the draft in conflict for good.
 
 ## Rules that must always hold
 1. **One zone for a point.** A point inside a zone belongs to it, and a point on a border that zones share belongs to exactly one of them.
@@ -11,7 +11,10 @@
 5. **My draft is private, and commits whole or not at all.** It never undoes what someone else did to a zone after my BEGIN, whether they drew it or dropped it.
 6. **The nearest border really is the nearest,** however close the runner-up is.
 7. **What was confirmed is kept,** even through a crash or a power failure.
-8. **A commit never goes ahead without an edit of mine that was refused,** unless I've since edited that zone or sent OVERLOOK.
+8. **A commit never goes ahead without an edit of mine that was refused,** unless I've since edited that zone or sent OVERLOOK. After a refused CUT, MERGE or BEND, only OVERLOOK will do.
+9. **CUT and MERGE keep the ground.** They neither add ground to the draft's map nor take any away, and change only the zones that they name.
+10. **BEND opens no gap.** It changes every zone that has the stretch.
+11. **A CUT, MERGE or BEND happens whole or not at all.**
 
 ## Other rules
 - A shared border goes to the zone whose name comes first in byte order. A zone includes all of its own border.
@@ -25,8 +28,14 @@
 - Two zones' borders, whether outlines or rims, may cross at a point where both zones are pinched to nothing, since the zones then share no ground.
 - A zone has one outline, so a territory in separate parts needs a zone for each.
 - Zones in a draft may overlap until PREVIEW or COMMIT, so that a border can be moved one side at a time.
-- To DROP a zone that the draft added takes that back, so it's no longer in conflict, and isn't a drop to anyone else.
-- Lookups, ZONES and SHAPE show the committed map, even during a session. REGISTER and UNREGISTER take effect at once, and aren't part of a draft.
+- A refused DRAW or DROP owes the word after its command, if that's a valid name, whatever else is wrong with the line. So `DROP west east` owes just west.
+- To DROP or merge away a zone that the draft added takes that back, so it's no longer in conflict, and isn't a drop to anyone else.
+- A path's points count toward the limit on corners as they're sent, with any repeats. A new shape's count once its straight corners are gone.
+- Among the refusals that follow `exists`, a path's length comes first, then `path`, `overlap` or `apart`, then each new shape, and then the draft's quotas. But a BEND stops with `limit draft_corners` as soon as its new shapes alone are over that quota.
+- A cut may start or end where a hole touches the outline.
+- A corner that DRAW left on a straight side is still a corner, so a BEND can't span it.
+- A BEND along a straight path moves nothing, but still counts as a DRAW of each zone that has the stretch, and tidies their rings.
+- Lookups, ZONES and plain SHAPE show the committed map, even during a session. REGISTER and UNREGISTER take effect at once, and aren't part of a draft.
 - A tie for the nearest border goes to the zone whose name sorts first. The distance is rounded to three places only in the reply.
 - Several addresses may share a point. If a batch names an address twice, the last counts.
 - Commands and keywords ignore case, and names don't. Zones and addresses have separate names.
