@@ -111,6 +111,11 @@ fn Session.run(edit self, request: Request) -> Text {
       @preview = none
       @owed.settle(name)
     }
+    :draft_shape(name) => {
+      draft = @draft else fail Refusal.no_session
+      shape = database.state().zones.shape_in(draft, name) else fail Refusal.missing
+      return stoppable(() => "OK {shape}")
+    }
     :overlook => {
       if @draft is none { fail Refusal.no_session }
       @owed = Owed()

@@ -427,6 +427,21 @@ test "of a drop and a redraw that are sent at once, just one commits" {
   })
 }
 
+// ## Editing borders
+
+test "the draft's map is the latest one with my edits, and looking at it changes nothing" {
+  with_server(() => {
+    draw_west_and_east()
+    expect send("ann", "SHAPE west DRAFT\nSHAPE DRAFT") == "ERR no_session\nERR missing"
+    begin("ann", "DRAW west {strip(0, 5)}\nDROP east")
+    expect send("ann", "PREVIEW") == "OK 0 stranded 0 lost 0 gained 0"
+    commit("DRAW far {strip(50, 60)}")
+    expect send("ann", "SHAPE west DRAFT\nSHAPE east DRAFT\nshape far draft\nSHAPE west")
+      == "OK {strip(0, 5)}\nERR missing\nOK {strip(50, 60)}\nOK {strip(0, 10)}"
+    expect send("ann", "COMMIT PREVIEWED") == "OK"
+  })
+}
+
 // ## Against a plain server
 
 // With so few zones, addresses and places, the clients keep getting in each other's way.
@@ -434,7 +449,7 @@ fn random_action(edit rng: random.Rng) -> Action {
   zone = "z{rng.below(4)}"
   address = "a{rng.below(8)}"
   left = rng.below(12)
-  match rng.below(36) {
+  match rng.below(38) {
     0 => :begin
     1..=5 => :draw(zone, Strip { left, right: left + 1 + rng.below(4) })
     6..=7 => :drop(zone)
@@ -449,6 +464,7 @@ fn random_action(edit rng: random.Rng) -> Action {
     30 => :shape(zone)
     31..=32 => :slip(zone, Slip.all[rng.below(Slip.all.size)])
     33..=34 => :overlook
+    35..=36 => :draft_shape(zone)
     else => :status
   }
 }

@@ -39,6 +39,7 @@ pub type Action =
   | unregister(Text)
   | address(Text)
   | shape(Text)
+  | draft_shape(Text)
   | status
 
 pub fn Action.line(self) -> Text {
@@ -57,6 +58,7 @@ pub fn Action.line(self) -> Text {
     :unregister(name) => "UNREGISTER {name}"
     :address(name) => "ADDRESS {name}"
     :shape(zone) => "SHAPE {zone}"
+    :draft_shape(zone) => "SHAPE {zone} DRAFT"
     :status => "STATUS"
   }
 }
@@ -82,6 +84,10 @@ pub fn Server.run(edit self, client: Str, action: Action) -> List<Text> {
   match action {
     :status => return ["OK zones {@zones.size} addresses {@addresses.size}"]
     :shape(zone) => return [@zones.get(zone).map(strip => "OK {strip}") else "ERR missing"]
+    :draft_shape(zone) => {
+      session = @sessions.get(client) else return ["ERR no_session"]
+      return [@redrawn(session).get(zone).map(strip => "OK {strip}") else "ERR missing"]
+    }
     :address(name) => {
       x = @addresses.get(name) else return ["ERR missing"]
       return ["OK {x} 5 {holder(@zones, x)}"]

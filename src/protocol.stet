@@ -20,6 +20,7 @@ pub type Request =
   | begin
   | draw(name: Name, outline: Ring, holes: List<Ring>)
   | drop(Name)
+  | draft_shape(Name)
   | overlook
   | preview
   | page(offset: Size, count: Size)
@@ -38,7 +39,10 @@ pub fn parse(line: [u8]) -> Request {
     "LOCATE" => :query(:locate(parse_point(arguments)))
     "NEAREST" => :query(:nearest(parse_point(arguments)))
     "ADDRESS" => :query(:address(only_name(arguments)))
-    "SHAPE" => :query(:shape(only_name(arguments)))
+    "SHAPE" => match arguments {
+      [name, word] if word.equals_no_case_ascii("DRAFT") => :draft_shape(parse_name(name))
+      else => :query(:shape(only_name(arguments)))
+    }
     "ZONES" => :query(:zones(if arguments.is_empty() { none } else { only_name(arguments) }))
     "STATUS" => alone(:query(:status), arguments)
     "BEGIN" => alone(:begin, arguments)

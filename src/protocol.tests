@@ -20,6 +20,7 @@ test "a missing, extra or malformed argument is refused" {
     "PAGE -1 5",
     "PAGE 0 -5",
     "ZONES a b",
+    "SHAPE a DRAFT now",
     "BEGIN now",
     "OVERLOOK west",
     "COMMIT PREVIEW",

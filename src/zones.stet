@@ -283,6 +283,12 @@ fn into_zones(take rows: List<(Name, Row)>) -> List<Zone> {
   zones
 }
 
+// ## The draft's map, which is this one with a draft's edits applied
+
+pub fn Zones.shape_in(self, draft: Draft, name: Name) -> Frozen<Shape>? {
+  if draft.edits.get(name) is some(zone_edit) { zone_edit.shape } else { @shape_of(name) }
+}
+
 // ## Committing
 
 // Whether the zone would be on the map if the draft were committed.
