@@ -79,6 +79,27 @@ pub fn Draft.drop(edit self, name: Name, is_on_map: Bool) {
   }
 }
 
+// What a request makes of a zone. The shape is none if it drops the zone.
+pub data Redraw { name: Name, shape: Frozen<Shape>?, is_on_map: Bool }
+
+// The draft after a `draw` or a `drop` of each zone. Only that result is held to the quotas.
+pub fn Draft.after(self, redraws: [Redraw]) -> Draft {
+  var edits = copy @edits
+  for redraw in redraws {
+    did_exist = @edits.get(redraw.name)?.did_exist else redraw.is_on_map
+    if redraw.shape is none and not did_exist {
+      edits.swap_remove(redraw.name)
+    } else {
+      edits[redraw.name] = Edit { shape: redraw.shape, did_exist }
+    }
+  }
+
+  corners = edits.values().sum(zone_edit => zone_edit.corners())
+  Limit.draft_corners.check(corners)
+  Limit.draft_zones.check(edits.size)
+  Draft { base: @base, edits, corners }
+}
+
 fn Draft.set(edit self, name: Name, take new_edit: Edit) {
   corners = @corners - (@edits.get(name)?.corners() else 0) + new_edit.corners()
   Limit.draft_corners.check(corners)

@@ -3,7 +3,7 @@ import server/store
 import ./bounds { Bounds }
 import ./edges { Edge }
 import ./grid { Point }
-import ./refusal { Refusal }
+import ./refusal { Limit, Refusal }
 import ./sweep { sweep }
 
 // The corners of a closed outline. The last is joined to the first.
@@ -34,6 +34,15 @@ pub fn Shape.new(outline: [Point], holes: [Ring]) -> Shape {
   shape = Shape { rings, bounds: Bounds.around(rings.flat_map(ring => ring)) }
   if not holes.is_empty() { check_holes(shape) }
   shape
+}
+
+// A shape that the server has worked out, in the one form that it gives them. No ring has a corner
+// where it goes straight on, each starts at its least corner, and the holes are sorted.
+pub fn Shape.tidy(outline: [Point], holes: [Ring]) -> Shape {
+  tidy_outline = tidy_ring(outline, is_hole: false)
+  tidy_holes = holes.map(hole => tidy_ring(hole, is_hole: true)).sorted()
+  Limit.zone_corners.check(tidy_outline.size + tidy_holes.sum(hole => hole.size))
+  Shape(tidy_outline, tidy_holes)
 }
 
 pub fn Shape.corners(self) -> Int { @rings.sum(ring => ring.size) }
@@ -82,10 +91,29 @@ fn ring_edges(ring: [Point], owner: Size) -> List<Edge> {
   List.filled_by(ring.size, i => ring_edge(ring, i, owner))
 }
 
-fn simple_ring(corners: [Point], is_hole: Bool) -> Ring {
+fn without_repeats(corners: [Point]) -> Ring {
   var ring = copy corners
   ring.dedup()
   if ring.first() == ring.last() { _ = ring.pop() }
+  ring
+}
+
+fn tidy_ring(corners: [Point], is_hole: Bool) -> Ring {
+  all = without_repeats(corners)
+  var ring = Ring()
+  for i, corner in all {
+    // The tip of a spike isn't between its neighbors, so it stays, and is refused as a crossing.
+    shortcut = Edge.of_ring(all[(i + all.size - 1) % all.size], all[(i + 1) % all.size], 0)
+    if not shortcut.has(corner) { ring.push(corner) }
+  }
+
+  if is_clockwise(ring) != is_hole { ring.reverse() }
+  least = ring.find_min_by(corner => corner.rank()) else fail Refusal.short
+  ring[least..] + ring[..least]
+}
+
+fn simple_ring(corners: [Point], is_hole: Bool) -> Ring {
+  var ring = without_repeats(corners)
   if ring.size < 3 { fail Refusal.short }
 
   // A ring that never meets itself has just one way into each corner and one way out.

@@ -49,6 +49,17 @@ test "a hole may touch another ring at a point" {
   expect verdict(rings_of("{square}, 0 0 5 4 4 5, 5 4 10 5 6 6")) == "OK"
 }
 
+test "a tidy shape has no straight corners, starts each ring at its least, and sorts its holes" {
+  rings = rings_of("5 0 0 0 0 9 9 9 9 9 9 0 7 0, 6 6 8 6 7 7 6 8, 4 1 4 2 1 1, 2 4 1 4 1 1")
+  expect Shape.tidy(rings[0], rings[1..]).rings
+    == rings_of("0 0 9 0 9 9 0 9, 1 1 1 4 2 4, 1 1 4 2 4 1, 6 6 6 8 8 6")
+}
+
+test "tidying doesn't hide a spike" {
+  ring = each("0 0 4 0 4 8 4 4 0 4", "0 0 4 0 4 4 6 6 4 4 0 4")
+  expect Shape.tidy(rings_of(ring)[0], []) fails :crossing
+}
+
 fn model_verdict(rings: Rings) -> Text {
   if not rings.all(ring => model.is_simple(ring)) { return "ERR crossing" }
   if model.holes_fit(rings) { "OK" } else { "ERR hole" }
