@@ -111,6 +111,14 @@ fn Session.run(edit self, request: Request) -> Text {
       @preview = none
       @owed.settle(name)
     }
+    :border_edit(border_edit) => {
+      draft = @draft else fail Refusal.no_session
+      latest = database.state()
+      edited = compute(() => border_edit.apply(latest.zones, draft))
+      check_memory()
+      @draft = edited
+      @preview = none
+    }
     :draft_shape(name) => {
       draft = @draft else fail Refusal.no_session
       shape = database.state().zones.shape_in(draft, name) else fail Refusal.missing

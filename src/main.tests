@@ -442,6 +442,49 @@ test "the draft's map is the latest one with my edits, and looking at it changes
   })
 }
 
+// The tests below start from this map, with Ann just after her BEGIN.
+fn with_town(scenario: fn()) {
+  with_server(() => {
+    draw_west_and_east()
+    expect send("ann", "REGISTER bakery 1 5 school 12 5 mill 17 5\nBEGIN") == "OK\nOK"
+    scenario()
+  })
+}
+
+fn draft_shape(zone: Str) -> Text { send("ann", "SHAPE {zone} DRAFT") }
+
+test "a cut gives the ground on its left to the new zone" {
+  with_town(() => {
+    expect send("ann", "CUT east near 14 0 14 0 14 3 14 10 14 10\nCOMMIT") == "OK\nOK"
+    expect send("bo", "SHAPE near\nSHAPE east") == "OK {strip(10, 14)}\nOK {strip(14, 20)}"
+  })
+}
+
+test "a border edit's refusals come in order, and each owes a dash" {
+  too_long = " 5 0".repeat(100_000) + " 5 10"
+  refused = [
+    ("CUT nowhere east 5 0", "syntax"),
+    ("CUT nowhere east 5 0 5 10", "missing"),
+    ("CUT west east 5 0 5 10", "exists"),
+    ("CUT west west 5 0 5 0", "exists"),
+    ("CUT west east{too_long}", "exists"),
+    ("CUT west half{too_long}", "limit zone_corners 100000"),
+    ("CUT west half 5 0 5 9", "path"),
+    ("CUT west half 0 0 10 0", "path"),
+    ("CUT west half 5 0 5 0", "path"),
+    ("CUT west half 5 0 6 5 4 5 5 0", "path"),
+  ]
+  with_town(() => {
+    for (request, reason) in refused {
+      expect send("ann", request) == "ERR {reason}"
+      expect send("ann", "COMMIT\nOVERLOOK") == "ERR incomplete -\nOK"
+      expect send("bo", request) == if reason == "syntax" { "ERR syntax" } else { "ERR no_session" }
+    }
+
+    expect draft_shape("west") == "OK {strip(0, 10)}"
+  })
+}
+
 // ## Against a plain server
 
 // With so few zones, addresses and places, the clients keep getting in each other's way.
@@ -449,7 +492,7 @@ fn random_action(edit rng: random.Rng) -> Action {
   zone = "z{rng.below(4)}"
   address = "a{rng.below(8)}"
   left = rng.below(12)
-  match rng.below(38) {
+  match rng.below(42) {
     0 => :begin
     1..=5 => :draw(zone, Strip { left, right: left + 1 + rng.below(4) })
     6..=7 => :drop(zone)
@@ -465,6 +508,7 @@ fn random_action(edit rng: random.Rng) -> Action {
     31..=32 => :slip(zone, Slip.all[rng.below(Slip.all.size)])
     33..=34 => :overlook
     35..=36 => :draft_shape(zone)
+    37..=40 => :cut(zone, "z{rng.below(4)}", left)
     else => :status
   }
 }
@@ -475,7 +519,7 @@ test "clients that take turns get a plain server's replies, through disconnectio
   seed = each(0..3)
   with_server(() => {
     var rng = random.new(u64(seed)), model = plain_server.Server(), refusals = Set<Text>()
-    for step in 0..3_000 {
+    for step in 0..6_000 {
       client = "client-{step / 400}-{rng.below(3)}"  // They connect again after each power cut.
       is_idle = not model.sessions.has(client)
       action = if is_idle and rng.below(2) == 0 { Action.begin } else { random_action(edit rng) }
@@ -494,7 +538,7 @@ test "clients that take turns get a plain server's replies, through disconnectio
     }
 
     expect refusals.keys().sorted().join(" ")
-      == "conflict crossing hole in_session incomplete missing no_preview no_session overlap short "
-        + "stale syntax"
+      == "conflict crossing exists hole in_session incomplete missing no_preview no_session "
+        + "overlap path short stale syntax"
   })
 }

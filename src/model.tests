@@ -173,3 +173,81 @@ pub fn nearest(map: [Rings], p: Point) -> (Text, F64) {
   (_, least) = found.min_by(entry => entry.1) else panic("the map is empty")
   found.filter(entry => entry.1 < least + 1e-9).sorted_by(entry => entry.0[..])[0]
 }
+
+// ## Editing borders
+
+fn steps(path: [Point]) -> List<Segment> {
+  List.filled_by(path.size - 1, i => (path[i], path[i + 1]))
+}
+
+// The path mustn't repeat a point straight away.
+pub fn can_cut(rings: Rings, path: [Point]) -> Bool {
+  ends = Set.of([path[0], path[path.size - 1]])
+  if not ends.all(end => segments(rings[..1]).any(side => is_on(side, end))) { return false }
+
+  all = steps(path)
+  for i, step in all {
+    for side in segments(rings) {
+      touching = ends_touching(step, side)
+      if do_cross(step, side) or touching.size > 1 or not ends.has_all(touching) { return false }
+    }
+
+    for j, earlier in all[..i] {
+      shared = if i - j == 1 { 1 } else { 0 }
+      if do_cross(step, earlier) or ends_touching(step, earlier).size != shared { return false }
+    }
+
+    if not is_inside(rings, F64(step.0.x + step.1.x) / 2.0, F64(step.0.y + step.1.y) / 2.0) {
+      return false
+    }
+  }
+
+  true
+}
+
+// Whether the shape has the ground that's just to the left of the way from a to b.
+pub fn is_on_left(rings: Rings, a: Point, b: Point) -> Bool {
+  (dx, dy) = (F64(b.x - a.x), F64(b.y - a.y))
+  is_inside(rings, F64(a.x) + 0.4321 * dx - 1e-7 * dy, F64(a.y) + 0.4321 * dy + 1e-7 * dx)
+}
+
+// Whether each piece of the whole's ground is in just one of the parts, and they have no other.
+pub fn is_made_of(whole: Rings, parts: [Rings]) -> Bool {
+  samples(whole + parts.flat_map(part => part)).all(((x, y)) => {
+    parts.count(part => is_inside(part, x, y)) == if is_inside(whole, x, y) { 1 } else { 0 }
+  })
+}
+
+// Whether it's a valid shape, in the form that a new one has to have.
+pub fn is_tidy(rings: Rings) -> Bool {
+  for ring in rings {
+    if not is_simple(ring) or ring.any(p => (p.x, p.y) < (ring[0].x, ring[0].y)) { return false }
+    for i in 0..ring.size {
+      if turn(ring[i], ring[(i + 1) % ring.size], ring[(i + 2) % ring.size]) == 0 { return false }
+    }
+  }
+
+  holes_fit(rings)
+    and rings.all(ring => is_on_left(rings, ring[0], ring[1]))
+    and rings[1..].map(hole => hole.map(p => (p.x, p.y))).is_sorted()
+}
+
+// A valid shape with up to a few holes, which often touch the outline and each other.
+pub fn random_holed_shape(edit rng: random.Rng, width: Int) -> Rings {
+  var rings = random_shape(edit rng, width)
+  if rng.below(2) == 0 {
+    rings = rings_of("0 0 2 0 {width} 0 {width} {width} 0 {width}")
+  }
+
+  for _ in 0..rng.below(12) {
+    hole = random_shape(edit rng, width)[0]
+    if holes_fit(rings + [hole]) { rings.push(hole) }
+  }
+
+  rings
+}
+
+// Spreads a grid of width 8 or less over the whole range of coordinates, which changes no answer.
+pub fn spread(rings: [List<Point>]) -> Rings {
+  rings.map(ring => ring.map(p => Point { x: (p.x - 4) * 250_000_000, y: (p.y - 4) * 250_000_000 }))
+}

@@ -1,4 +1,4 @@
-// The zones whose DRAW or DROP a session was refused. Its draft can't commit while it owes any.
+// The zones whose edits a session was refused. Its draft can't commit while it owes any.
 import ./names { Name }
 import ./refusal { Refusal }
 

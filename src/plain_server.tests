@@ -20,6 +20,7 @@ pub table Slip | line: Str                                   | reason: Str | owe
   extra_word   | "Drop Z now"                                | "syntax"    | "Z"
   bad_name     | "DRAW Z$ 0 0 9 0 0 9"                       | "syntax"    | "-"
   no_name      | "DROP"                                      | "syntax"    | "-"
+  bad_cut      | "cut Z half 0 0"                            | "syntax"    | "-"
   bad_lookup   | "SHAPE Z now"                               | "syntax"    | ""
   bad_overlook | "OVERLOOK Z"                                | "syntax"    | ""
 }
@@ -28,6 +29,7 @@ pub type Action =
   | begin
   | draw(Text, Strip)
   | drop(Text)
+  | cut(zone: Text, new: Text, x: Int)
   | slip(Text, Slip)
   | overlook
   | preview
@@ -47,6 +49,7 @@ pub fn Action.line(self) -> Text {
     :begin => "BEGIN"
     :draw(zone, strip) => "DRAW {zone} {strip}"
     :drop(zone) => "DROP {zone}"
+    :cut(zone, new, x) => "CUT {zone} {new} {x} 0 {x} 10"
     :slip(zone, slip) => slip.line.replace("Z", zone)
     :overlook => "OVERLOOK"
     :preview => "PREVIEW"
@@ -101,6 +104,7 @@ pub fn Server.run(edit self, client: Str, action: Action) -> List<Text> {
     :abort => if @sessions.swap_remove(client) is none { return ["ERR no_session"] }
     :draw(zone, strip) => return [@change_draft(client, zone, strip)]
     :drop(zone) => return [@change_draft(client, zone, none)]
+    :cut(zone, new, x) => return [@edit_borders(client, map => cut(map, zone, new, x))]
     :slip(zone, slip) => {
       edit session = @sessions.get(client)
         else return [if slip.reason == "syntax" { "ERR syntax" } else { "ERR no_session" }]
@@ -145,14 +149,49 @@ fn Server.change_draft(edit self, client: Str, zone: Str, strip: Strip?) -> Text
   }
 
   session.owed.swap_remove(zone)
-  if not session.edits.has(zone) and @zones.has(zone) { session.found_on_map.add(zone) }
-  session.edits[zone] = strip
-
-  // To drop a zone that the session added is to take that back.
-  if strip is none and not session.found_on_map.has(zone) { session.edits.swap_remove(zone) }
-  session.preview = none
+  session.put(zone, strip, is_on_map: @zones.has(zone))
   @sessions[client] = session
   "OK"
+}
+
+fn Session.put(edit self, zone: Str, strip: Strip?, is_on_map: Bool) {
+  if not @edits.has(zone) and is_on_map { @found_on_map.add(zone) }
+  @edits[zone] = strip
+
+  // To drop a zone that the session added is to take that back.
+  if strip is none and not @found_on_map.has(zone) { @edits.swap_remove(zone) }
+  @preview = none
+}
+
+type Refused { reason: Text }
+
+// What a border edit makes of each zone that it changes.
+type Changes = List<(Text, Strip?)>
+
+fn Server.edit_borders(
+  edit self,
+  client: Str,
+  work_out: fn(Map<Text, Strip>) -> Changes fails Refused,
+) -> Text {
+  map = @redrawn(@sessions.get(client) else return "ERR no_session")
+  changes = work_out(map) catch refused {
+    @sessions[client].owed.add("-")
+    return "ERR {refused.reason}"
+  }
+
+  for (zone, strip) in changes {
+    @sessions[client].put(zone, strip, is_on_map: @zones.has(zone))
+  }
+
+  "OK"
+}
+
+// The path goes north, so its left is the west.
+fn cut(map: Map<Text, Strip>, zone: Text, new: Text, x: Int) -> Changes {
+  Strip { left, right } = map.get(zone) else fail Refused { reason: "missing" }
+  if map.has(new) { fail Refused { reason: "exists" } }
+  if not (left < x < right) { fail Refused { reason: "path" } }
+  [(new, Strip { left, right: x }), (zone, Strip { left: x, right })]
 }
 
 fn Server.faults(self, session: Session) -> List<Text> {

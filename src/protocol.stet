@@ -1,5 +1,6 @@
 // Parses a line into a request. Every name and number is checked here.
 import ./addresses { Address }
+import ./border_edits { BorderEdit }
 import ./grid { Coordinate, Point }
 import ./names { Name }
 import ./refusal { Limit, Refusal }
@@ -20,6 +21,7 @@ pub type Request =
   | begin
   | draw(name: Name, outline: Ring, holes: List<Ring>)
   | drop(Name)
+  | border_edit(BorderEdit)
   | draft_shape(Name)
   | overlook
   | preview
@@ -48,6 +50,7 @@ pub fn parse(line: [u8]) -> Request {
     "BEGIN" => alone(:begin, arguments)
     "DRAW" => parse_draw(arguments)
     "DROP" => :drop(only_name(arguments))
+    "CUT" => :border_edit(parse_cut(arguments))
     "OVERLOOK" => alone(:overlook, arguments)
     "PREVIEW" => alone(:preview, arguments)
     "PAGE" => parse_page(arguments)
@@ -60,15 +63,22 @@ pub fn parse(line: [u8]) -> Request {
   }
 }
 
-// Whether a line is a DRAW or a DROP, whatever its arguments. This and `edited_zone` copy no more
-// than a name, so they work even if there wasn't the memory to parse the line.
+// Whether a line is an edit of the draft, whatever its arguments. This and `edited_zone` copy no
+// more than a name, so they work even if there wasn't the memory to parse the line.
 pub fn is_edit(line: [u8]) -> Bool {
-  line.words().first() is some(command)
-    and (command.equals_no_case_ascii("DRAW") or command.equals_no_case_ascii("DROP"))
+  has_command(line, "DRAW") or has_command(line, "DROP") or is_border_edit(line)
 }
 
-// The zone that a DRAW or a DROP names, or none if it has no valid name.
+pub fn is_border_edit(line: [u8]) -> Bool { has_command(line, "CUT") }
+
+fn has_command(line: [u8], command: Str) -> Bool {
+  line.words().first() is some(word) and word.equals_no_case_ascii(command)
+}
+
+// The zone that a DRAW or a DROP names. It's none if there's no valid name, and for a border edit,
+// which isn't of one zone.
 pub fn edited_zone(line: [u8]) -> Name? {
+  if is_border_edit(line) { return none }
   word = try line.words().get(1)
   names.from_word(try word.utf8())
 }
@@ -111,6 +121,17 @@ fn parse_draw(words: [Str]) -> Request {
   Limit.zone_corners.check(rings.sum(ring => ring.size))
   outline = rings.remove(0)
   :draw(name, outline, holes: rings)
+}
+
+fn parse_path(words: [Str]) -> List<Point> {
+  path = words.chunks(2).map(pair => parse_point(pair))
+  if path.size < 2 { fail Refusal.syntax }
+  path
+}
+
+fn parse_cut(words: [Str]) -> BorderEdit {
+  [zone, new, ..] = words else fail Refusal.syntax
+  :cut(parse_name(zone), parse_name(new), parse_path(words[2..]))
 }
 
 fn parse_page(words: [Str]) -> Request {

@@ -5,6 +5,8 @@ pub type Refusal =
   | unknown              // There's no such command.
   | syntax               // An argument is missing, extra, malformed or out of range.
   | missing              // There's no such zone or address.
+  | exists               // The draft's map already has a zone of that name.
+  | path                 // A path doesn't start, run or end where it has to.
   | short                // A ring has fewer than three corners.
   | crossing             // A ring crosses or touches itself.
   | hole                 // A hole isn't inside the outline, or overlaps or runs along another ring.
@@ -40,6 +42,8 @@ pub fn Refusal.reply(self) -> Text {
     :unknown => "ERR unknown"
     :syntax => "ERR syntax"
     :missing => "ERR missing"
+    :exists => "ERR exists"
+    :path => "ERR path"
     :short => "ERR short"
     :crossing => "ERR crossing"
     :hole => "ERR hole"

@@ -87,7 +87,7 @@ fn ring_edge(ring: [Point], i: Size, owner: Size) -> Edge {
   Edge.of_ring(ring[i], ring[(i + 1) % ring.size], owner)
 }
 
-fn ring_edges(ring: [Point], owner: Size) -> List<Edge> {
+pub fn ring_edges(ring: [Point], owner: Size) -> List<Edge> {
   List.filled_by(ring.size, i => ring_edge(ring, i, owner))
 }
 

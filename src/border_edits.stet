@@ -1,0 +1,38 @@
+// The edits that work out new shapes from those on the draft's map. Each makes a whole new draft,
+// so one that's refused has changed nothing.
+import ./cuts
+import ./drafts { Draft, Redraw }
+import ./grid { Point }
+import ./names { Name }
+import ./refusal { Limit, Refusal }
+import ./shapes { Shape }
+import ./zones { Zones }
+
+pub type BorderEdit = | cut(zone: Name, new: Name, path: List<Point>)
+
+pub fn BorderEdit.apply(self, zones: Zones, draft: Draft) -> Draft {
+  match self {
+    :cut(zone, new, path) => cut(zones, draft, zone, new, path)
+  }
+}
+
+fn cut(zones: Zones, draft: Draft, zone: Name, new: Name, path: [Point]) -> Draft {
+  whole = zones.shape_in(draft, zone) else fail Refusal.missing
+  if zones.shape_in(draft, new) is not none { fail Refusal.exists }
+  (left, right) = cuts.split(whole, checked_path(path))
+  draft.after([drawn(zones, zone, right), drawn(zones, new, left)])
+}
+
+// Returns it without its repeats. It's checked here and not by the parser, since a missing session
+// or zone is reported first.
+fn checked_path(points: [Point]) -> List<Point> {
+  Limit.zone_corners.check(points.size)
+  if points.first() == points.last() { fail Refusal.path }
+  var path = copy points
+  path.dedup()
+  path
+}
+
+fn drawn(zones: Zones, name: Name, take shape: Shape) -> Redraw {
+  Redraw { name, shape: Frozen.of(shape), is_on_map: zones.has(name) }
+}
