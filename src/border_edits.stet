@@ -3,16 +3,19 @@
 import ./cuts
 import ./drafts { Draft, Redraw }
 import ./grid { Point }
+import ./layout { Zone }
+import ./merges
 import ./names { Name }
 import ./refusal { Limit, Refusal }
 import ./shapes { Shape }
 import ./zones { Zones }
 
-pub type BorderEdit = | cut(zone: Name, new: Name, path: List<Point>)
+pub type BorderEdit = cut(zone: Name, new: Name, path: List<Point>) | merge(zone: Name, other: Name)
 
 pub fn BorderEdit.apply(self, zones: Zones, draft: Draft) -> Draft {
   match self {
     :cut(zone, new, path) => cut(zones, draft, zone, new, path)
+    :merge(zone, other) => merge(zones, draft, zone, other)
   }
 }
 
@@ -21,6 +24,17 @@ fn cut(zones: Zones, draft: Draft, zone: Name, new: Name, path: [Point]) -> Draf
   if zones.shape_in(draft, new) is not none { fail Refusal.exists }
   (left, right) = cuts.split(whole, checked_path(path))
   draft.after([drawn(zones, zone, right), drawn(zones, new, left)])
+}
+
+fn merge(zones: Zones, draft: Draft, zone: Name, other: Name) -> Draft {
+  both = [zone, other].map(name => Zone {
+    name,
+    shape: zones.shape_in(draft, name) else fail Refusal.missing,
+  })
+
+  layout.check_no_overlap(both)
+  whole = merges.join(both[0].shape, both[1].shape)
+  draft.after([drawn(zones, zone, whole), dropped(zones, other)])
 }
 
 // Returns it without its repeats. It's checked here and not by the parser, since a missing session
@@ -35,4 +49,8 @@ fn checked_path(points: [Point]) -> List<Point> {
 
 fn drawn(zones: Zones, name: Name, take shape: Shape) -> Redraw {
   Redraw { name, shape: Frozen.of(shape), is_on_map: zones.has(name) }
+}
+
+fn dropped(zones: Zones, name: Name) -> Redraw {
+  Redraw { name, shape: none, is_on_map: zones.has(name) }
 }

@@ -473,6 +473,9 @@ test "a border edit's refusals come in order, and each owes a dash" {
     ("CUT west half 0 0 10 0", "path"),
     ("CUT west half 5 0 5 0", "path"),
     ("CUT west half 5 0 6 5 4 5 5 0", "path"),
+    ("MERGE west west", "syntax"),
+    ("MERGE west nowhere", "missing"),
+    ("MERGE nowhere west", "missing"),
   ]
   with_town(() => {
     for (request, reason) in refused {
@@ -485,14 +488,67 @@ test "a border edit's refusals come in order, and each owes a dash" {
   })
 }
 
+test "a cut and a merge move a border" {
+  with_town(() => {
+    expect send("ann", "CUT east strip 14 0 14 10\nMERGE west strip\nPREVIEW")
+      == "OK\nOK\nOK 1 stranded 0 lost 1 gained 0"
+    expect draft_shape("west") == "OK 0 0 14 0 14 10 0 10"
+    expect draft_shape("east") == "OK 14 0 20 0 20 10 14 10"
+    expect draft_shape("strip") == "ERR missing"
+    expect send("ann", "SHAPE west") == "OK 0 0 10 0 10 10 0 10"
+    expect send("ann", "COMMIT PREVIEWED\nADDRESS school\nSTATUS")
+      == "OK\nOK 12 5 west\nOK zones 2 addresses 3"
+  })
+}
+
+test "a hole is kept by a cut, and then filled by a merge" {
+  with_town(() => {
+    expect send("ann", "DRAW east {strip(10, 20)} HOLE 16 4 18 4 18 6 16 6") == "OK"
+    expect send("ann", "CUT east far 17 10 17 0\nCUT east far 14 10 14 0") == "ERR path\nOK"
+    expect draft_shape("far") == "OK 14 0 20 0 20 10 14 10 HOLE 16 4 16 6 18 6 18 4"
+    expect send("ann", "DRAW pond 16 4 18 4 18 6 16 6\nMERGE pond far") == "OK\nOK"
+    expect draft_shape("pond") == "OK 14 0 20 0 20 10 14 10"
+    expect send("ann", "COMMIT\nOVERLOOK\nCOMMIT\nADDRESS mill")
+      == "ERR incomplete -\nOK\nOK\nOK 17 5 pond"
+  })
+}
+
+test "a merge may enclose ground, and settles nothing" {
+  with_town(() => {
+    expect send("ann", "DRAW cap 0 10 3 10 5 12 10 10 10 15 0 15") == "OK"
+    expect send("ann", "DRAW west 0 0 1 1\nMERGE west cap") == "ERR short\nOK"
+    expect draft_shape("west") == "OK 0 0 10 0 10 15 0 15 HOLE 3 10 5 12 10 10"
+    expect send("ann", "COMMIT") == "ERR incomplete west"
+  })
+}
+
+test "zones that overlap, or only meet at a point, aren't merged" {
+  with_town(() => {
+    expect send("ann", "DRAW tip 20 10 25 10 25 15\nMERGE east tip") == "OK\nERR apart"
+    expect send("ann", "DRAW tip 15 5 25 10 25 15\nMERGE tip east") == "OK\nERR overlap east tip"
+    expect send("ann", "ABORT\nMERGE west east\nSHAPE west DRAFT")
+      == "OK\nERR no_session\nERR no_session"
+  })
+}
+
+test "merging away a zone that my draft added leaves someone else's of that name alone" {
+  with_town(() => {
+    expect send("ann", "CUT east strip 14 0 14 10") == "OK"
+    commit("DRAW strip {strip(50, 60)}")
+    expect send("ann", "PREVIEW\nMERGE west strip\nCOMMIT") == "ERR conflict strip\nOK\nOK"
+    expect send("bo", "SHAPE west\nSHAPE strip") == "OK {strip(0, 14)}\nOK {strip(50, 60)}"
+  })
+}
+
 // ## Against a plain server
 
 // With so few zones, addresses and places, the clients keep getting in each other's way.
 fn random_action(edit rng: random.Rng) -> Action {
-  zone = "z{rng.below(4)}"
+  number = rng.below(4)
+  zone = "z{number}"
   address = "a{rng.below(8)}"
   left = rng.below(12)
-  match rng.below(42) {
+  match rng.below(46) {
     0 => :begin
     1..=5 => :draw(zone, Strip { left, right: left + 1 + rng.below(4) })
     6..=7 => :drop(zone)
@@ -509,6 +565,7 @@ fn random_action(edit rng: random.Rng) -> Action {
     33..=34 => :overlook
     35..=36 => :draft_shape(zone)
     37..=40 => :cut(zone, "z{rng.below(4)}", left)
+    41..=44 => :merge(zone, "z{(number + 1 + rng.below(3)) % 4}")
     else => :status
   }
 }
@@ -538,7 +595,7 @@ test "clients that take turns get a plain server's replies, through disconnectio
     }
 
     expect refusals.keys().sorted().join(" ")
-      == "conflict crossing exists hole in_session incomplete missing no_preview no_session "
+      == "apart conflict crossing exists hole in_session incomplete missing no_preview no_session "
         + "overlap path short stale syntax"
   })
 }

@@ -205,6 +205,10 @@ pub fn can_cut(rings: Rings, path: [Point]) -> Bool {
   true
 }
 
+pub fn share_border(a: Rings, b: Rings) -> Bool {
+  segments(a).any(s => segments(b).any(t => ends_touching(s, t).size > 1))
+}
+
 // Whether the shape has the ground that's just to the left of the way from a to b.
 pub fn is_on_left(rings: Rings, a: Point, b: Point) -> Bool {
   (dx, dy) = (F64(b.x - a.x), F64(b.y - a.y))

@@ -21,6 +21,7 @@ pub table Slip | line: Str                                   | reason: Str | owe
   bad_name     | "DRAW Z$ 0 0 9 0 0 9"                       | "syntax"    | "-"
   no_name      | "DROP"                                      | "syntax"    | "-"
   bad_cut      | "cut Z half 0 0"                            | "syntax"    | "-"
+  bad_merge    | "Merge Z Z"                                 | "syntax"    | "-"
   bad_lookup   | "SHAPE Z now"                               | "syntax"    | ""
   bad_overlook | "OVERLOOK Z"                                | "syntax"    | ""
 }
@@ -30,6 +31,7 @@ pub type Action =
   | draw(Text, Strip)
   | drop(Text)
   | cut(zone: Text, new: Text, x: Int)
+  | merge(zone: Text, other: Text)  // They differ.
   | slip(Text, Slip)
   | overlook
   | preview
@@ -50,6 +52,7 @@ pub fn Action.line(self) -> Text {
     :draw(zone, strip) => "DRAW {zone} {strip}"
     :drop(zone) => "DROP {zone}"
     :cut(zone, new, x) => "CUT {zone} {new} {x} 0 {x} 10"
+    :merge(zone, other) => "MERGE {zone} {other}"
     :slip(zone, slip) => slip.line.replace("Z", zone)
     :overlook => "OVERLOOK"
     :preview => "PREVIEW"
@@ -105,6 +108,7 @@ pub fn Server.run(edit self, client: Str, action: Action) -> List<Text> {
     :draw(zone, strip) => return [@change_draft(client, zone, strip)]
     :drop(zone) => return [@change_draft(client, zone, none)]
     :cut(zone, new, x) => return [@edit_borders(client, map => cut(map, zone, new, x))]
+    :merge(zone, other) => return [@edit_borders(client, map => merge(map, zone, other))]
     :slip(zone, slip) => {
       edit session = @sessions.get(client)
         else return [if slip.reason == "syntax" { "ERR syntax" } else { "ERR no_session" }]
@@ -192,6 +196,18 @@ fn cut(map: Map<Text, Strip>, zone: Text, new: Text, x: Int) -> Changes {
   if map.has(new) { fail Refused { reason: "exists" } }
   if not (left < x < right) { fail Refused { reason: "path" } }
   [(new, Strip { left, right: x }), (zone, Strip { left: x, right })]
+}
+
+fn merge(map: Map<Text, Strip>, zone: Text, other: Text) -> Changes {
+  if not (map.has(zone) and map.has(other)) { fail Refused { reason: "missing" } }
+  (a, b) = (map[zone], map[other])
+  gap = max(a.left, b.left) - min(a.right, b.right)
+  if gap < 0 {
+    fail Refused { reason: "overlap {[zone, other].sorted().join(" ")}" }
+  }
+
+  if gap > 0 { fail Refused { reason: "apart" } }
+  [(zone, Strip { left: min(a.left, b.left), right: max(a.right, b.right) }), (other, none)]
 }
 
 fn Server.faults(self, session: Session) -> List<Text> {

@@ -51,6 +51,7 @@ pub fn parse(line: [u8]) -> Request {
     "DRAW" => parse_draw(arguments)
     "DROP" => :drop(only_name(arguments))
     "CUT" => :border_edit(parse_cut(arguments))
+    "MERGE" => :border_edit(parse_merge(arguments))
     "OVERLOOK" => alone(:overlook, arguments)
     "PREVIEW" => alone(:preview, arguments)
     "PAGE" => parse_page(arguments)
@@ -69,7 +70,7 @@ pub fn is_edit(line: [u8]) -> Bool {
   has_command(line, "DRAW") or has_command(line, "DROP") or is_border_edit(line)
 }
 
-pub fn is_border_edit(line: [u8]) -> Bool { has_command(line, "CUT") }
+pub fn is_border_edit(line: [u8]) -> Bool { has_command(line, "CUT") or has_command(line, "MERGE") }
 
 fn has_command(line: [u8], command: Str) -> Bool {
   line.words().first() is some(word) and word.equals_no_case_ascii(command)
@@ -132,6 +133,12 @@ fn parse_path(words: [Str]) -> List<Point> {
 fn parse_cut(words: [Str]) -> BorderEdit {
   [zone, new, ..] = words else fail Refusal.syntax
   :cut(parse_name(zone), parse_name(new), parse_path(words[2..]))
+}
+
+fn parse_merge(words: [Str]) -> BorderEdit {
+  [zone, other] = words else fail Refusal.syntax
+  if zone == other { fail Refusal.syntax }
+  :merge(parse_name(zone), parse_name(other))
 }
 
 fn parse_page(words: [Str]) -> Request {

@@ -7,6 +7,7 @@ pub type Refusal =
   | missing              // There's no such zone or address.
   | exists               // The draft's map already has a zone of that name.
   | path                 // A path doesn't start, run or end where it has to.
+  | apart                // The zones share no length of border.
   | short                // A ring has fewer than three corners.
   | crossing             // A ring crosses or touches itself.
   | hole                 // A hole isn't inside the outline, or overlaps or runs along another ring.
@@ -44,6 +45,7 @@ pub fn Refusal.reply(self) -> Text {
     :missing => "ERR missing"
     :exists => "ERR exists"
     :path => "ERR path"
+    :apart => "ERR apart"
     :short => "ERR short"
     :crossing => "ERR crossing"
     :hole => "ERR hole"

@@ -125,7 +125,7 @@ fn simple_ring(corners: [Point], is_hole: Bool) -> Ring {
   ring
 }
 
-fn is_clockwise(ring: [Point]) -> Bool {
+pub fn is_clockwise(ring: [Point]) -> Bool {
   var doubled_area: i128 = 0
   for i in 2..ring.size { doubled_area += grid.side(ring[0], ring[i - 1], ring[i]) }
   doubled_area < 0

@@ -13,7 +13,7 @@ pub data Stop {
   point: Point,
   below: Edge?,          // the nearest edge that passes under the point
   above: Edge?,          // and over it
-  arriving: List<Edge>,  // the edges that end at the point, or pass through it
+  arriving: List<Edge>,  // the edges that end at the point, or pass through it, from the bottom up
   leaving: List<Edge>,   // the edges that start at it, or pass through it, from the bottom up
 }
 
