@@ -476,6 +476,10 @@ test "a border edit's refusals come in order, and each owes a dash" {
     ("MERGE west west", "syntax"),
     ("MERGE west nowhere", "missing"),
     ("MERGE nowhere west", "missing"),
+    ("BEND 10 0", "syntax"),
+    ("BEND{too_long}", "limit zone_corners 100000"),
+    ("BEND 10 0 12 5 10 0", "path"),
+    ("BEND 5 0 5 10", "path"),
   ]
   with_town(() => {
     for (request, reason) in refused {
@@ -540,6 +544,67 @@ test "merging away a zone that my draft added leaves someone else's of that name
   })
 }
 
+test "a bend puts a corner on a slanted edge, for a cut to start from" {
+  with_town(() => {
+    expect send("ann", "BEND 10 0 13 7 10 10\nBEND 10 0 11 3 13 7\nCUT east upper 11 3 20 3")
+      == "OK\nOK\nOK"
+    expect draft_shape("west") == "OK 0 0 10 0 11 3 13 7 10 10 0 10"
+    expect draft_shape("east") == "OK 10 0 20 0 20 3 11 3"
+    expect draft_shape("upper") == "OK 10 10 13 7 11 3 20 3 20 10"
+    expect send("ann", "PREVIEW") == "OK 2 stranded 0 lost 2 gained 0"
+    expect send("ann", "PAGE 0 10")
+      == "OK 2\nlost mill 17 5 east upper\nlost school 12 5 east upper"
+  })
+}
+
+test "a bend stops where three zones meet, and may move the map's outer border" {
+  with_town(() => {
+    expect send("ann", "CUT east upper 10 4 20 4\nBEND 10 2 8 5 10 8") == "OK\nERR path"
+    expect send("ann", "BEND 10 4 8 6 10 10\nBEND 0 8 3 5 0 2") == "OK\nOK"
+    expect draft_shape("west") == "OK 0 0 10 0 10 4 8 6 10 10 0 10 0 8 3 5 0 2"
+    expect draft_shape("upper") == "OK 8 6 10 4 20 4 20 10 10 10"
+    expect draft_shape("east") == "OK 10 0 20 0 20 4 10 4"
+    expect send("ann", "PREVIEW") == "OK 3 stranded 1 lost 2 gained 0"
+  })
+}
+
+test "a bend that doesn't suit one zone changes none, and keeps the preview" {
+  with_town(() => {
+    expect send("ann", "PREVIEW") == "OK 0 stranded 0 lost 0 gained 0"
+    expect send("ann", "BEND 10 2 -5 5 10 8") == "ERR crossing"
+    expect draft_shape("east") == "OK 10 0 20 0 20 10 10 10"
+    expect send("ann", "PAGE 0 10\nBEND 10 2 14 5 10 8\nPAGE 0 10") == "OK 0\nOK\nERR no_preview"
+  })
+}
+
+test "a bend conflicts with someone else's change to a zone that it reshaped" {
+  with_town(() => {
+    expect send("ann", "BEND 10 2 14 5 10 8") == "OK"
+    commit("DRAW east {strip(10, 22)}")
+    expect send("ann", "COMMIT") == "ERR conflict east"
+    expect send("ann", "ABORT\nBEGIN\nBEND 10 2 14 5 10 8\nCOMMIT") == "OK\nOK\nOK\nOK"
+    expect send("ann", "SHAPE east") == "OK 10 0 22 0 22 10 10 10 10 8 14 5 10 2"
+  })
+}
+
+test "of a border edit and a drop of its zone that are sent at once, just one commits" {
+  request = each("CUT east far 14 10 14 0", "MERGE west east", "BEND 20 0 25 5 20 10")
+  with_town(() => {
+    begin("bo", "DROP east")
+    requests = [("ann", "{request}\nCOMMIT"), ("bo", "COMMIT")]
+    replies =
+      simulate(only: [], () => tasks.map(requests, ((client, lines)) => send(client, lines)))
+    if replies[1] == "OK" {
+      refusal = if request.starts_with("BEND") { "path" } else { "missing" }
+      expect replies[0] == "OK\nERR conflict east"
+        or replies[0] == "ERR {refusal}\nERR incomplete -"
+      expect send("cy", "ZONES\nSHAPE west") == "OK 1\nwest\nOK {strip(0, 10)}"
+    } else {
+      expect replies == ["OK\nOK", "ERR conflict east"]
+    }
+  })
+}
+
 // ## Against a plain server
 
 // With so few zones, addresses and places, the clients keep getting in each other's way.
@@ -548,7 +613,7 @@ fn random_action(edit rng: random.Rng) -> Action {
   zone = "z{number}"
   address = "a{rng.below(8)}"
   left = rng.below(12)
-  match rng.below(46) {
+  match rng.below(48) {
     0 => :begin
     1..=5 => :draw(zone, Strip { left, right: left + 1 + rng.below(4) })
     6..=7 => :drop(zone)
@@ -566,6 +631,7 @@ fn random_action(edit rng: random.Rng) -> Action {
     35..=36 => :draft_shape(zone)
     37..=40 => :cut(zone, "z{rng.below(4)}", left)
     41..=44 => :merge(zone, "z{(number + 1 + rng.below(3)) % 4}")
+    45..=46 => :bend(left, left - 1 + rng.below(3))
     else => :status
   }
 }

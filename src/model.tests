@@ -209,6 +209,33 @@ pub fn share_border(a: Rings, b: Rings) -> Bool {
   segments(a).any(s => segments(b).any(t => ends_touching(s, t).size > 1))
 }
 
+pub fn has_corner_between(rings: Rings, a: Point, b: Point) -> Bool {
+  segments(rings).any(((p, _)) => is_on((a, b), p) and p != a and p != b)
+}
+
+// The rings with the path put into each side that has both its ends, or none if no side has.
+pub fn bent(rings: Rings, path: [Point]) -> Rings? {
+  (a, b) = (path[0], path[path.size - 1])
+  if not segments(rings).any(side => is_on(side, a) and is_on(side, b)) { return none }
+  rings.map(ring => {
+    var corners = List<Point>()
+    for side in segments([ring]) {
+      corners.push(side.0)
+      if not (is_on(side, a) and is_on(side, b)) { continue }
+      if is_on((side.0, b), a) { corners.extend(path) } else { corners.extend(path.reversed()) }
+    }
+
+    segments([corners]).filter(((p, q)) => p != q).map(((p, _)) => p)
+  })
+}
+
+// Whether all the ground that's in any of the shapes before is in one of those after.
+pub fn leaves_no_gap(before: [Rings], after: [Rings]) -> Bool {
+  samples((before + after).flat_map(rings => rings)).all(((x, y)) => {
+    after.any(rings => is_inside(rings, x, y)) or not before.any(rings => is_inside(rings, x, y))
+  })
+}
+
 // Whether the shape has the ground that's just to the left of the way from a to b.
 pub fn is_on_left(rings: Rings, a: Point, b: Point) -> Bool {
   (dx, dy) = (F64(b.x - a.x), F64(b.y - a.y))

@@ -22,6 +22,7 @@ pub table Slip | line: Str                                   | reason: Str | owe
   no_name      | "DROP"                                      | "syntax"    | "-"
   bad_cut      | "cut Z half 0 0"                            | "syntax"    | "-"
   bad_merge    | "Merge Z Z"                                 | "syntax"    | "-"
+  bad_bend     | "bend 10 0"                                 | "syntax"    | "-"
   bad_lookup   | "SHAPE Z now"                               | "syntax"    | ""
   bad_overlook | "OVERLOOK Z"                                | "syntax"    | ""
 }
@@ -32,6 +33,7 @@ pub type Action =
   | drop(Text)
   | cut(zone: Text, new: Text, x: Int)
   | merge(zone: Text, other: Text)  // They differ.
+  | bend(from: Int, to: Int)
   | slip(Text, Slip)
   | overlook
   | preview
@@ -53,6 +55,7 @@ pub fn Action.line(self) -> Text {
     :drop(zone) => "DROP {zone}"
     :cut(zone, new, x) => "CUT {zone} {new} {x} 0 {x} 10"
     :merge(zone, other) => "MERGE {zone} {other}"
+    :bend(from, to) => "BEND {from} 0 {to} 0 {to} 10 {from} 10"
     :slip(zone, slip) => slip.line.replace("Z", zone)
     :overlook => "OVERLOOK"
     :preview => "PREVIEW"
@@ -109,6 +112,7 @@ pub fn Server.run(edit self, client: Str, action: Action) -> List<Text> {
     :drop(zone) => return [@change_draft(client, zone, none)]
     :cut(zone, new, x) => return [@edit_borders(client, map => cut(map, zone, new, x))]
     :merge(zone, other) => return [@edit_borders(client, map => merge(map, zone, other))]
+    :bend(from, to) => return [@edit_borders(client, map => bend(map, from, to))]
     :slip(zone, slip) => {
       edit session = @sessions.get(client)
         else return [if slip.reason == "syntax" { "ERR syntax" } else { "ERR no_session" }]
@@ -208,6 +212,23 @@ fn merge(map: Map<Text, Strip>, zone: Text, other: Text) -> Changes {
 
   if gap > 0 { fail Refused { reason: "apart" } }
   [(zone, Strip { left: min(a.left, b.left), right: max(a.right, b.right) }), (other, none)]
+}
+
+// A side can move outward. To move inward, it would have to go back along the strip's own edges.
+fn bend(map: Map<Text, Strip>, from: Int, to: Int) -> Changes {
+  var changes = Changes()
+  for zone, strip in map {
+    Strip { left, right } = strip
+    if from != left and from != right { continue }
+    if (from == left and to > from) or (from == right and to < from) {
+      fail Refused { reason: "crossing" }
+    }
+
+    changes.push((zone, Strip { left: min(left, to), right: max(right, to) }))
+  }
+
+  if changes.is_empty() { fail Refused { reason: "path" } }
+  changes
 }
 
 fn Server.faults(self, session: Session) -> List<Text> {

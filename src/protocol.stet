@@ -52,6 +52,7 @@ pub fn parse(line: [u8]) -> Request {
     "DROP" => :drop(only_name(arguments))
     "CUT" => :border_edit(parse_cut(arguments))
     "MERGE" => :border_edit(parse_merge(arguments))
+    "BEND" => :border_edit(:bend(parse_path(arguments)))
     "OVERLOOK" => alone(:overlook, arguments)
     "PREVIEW" => alone(:preview, arguments)
     "PAGE" => parse_page(arguments)
@@ -70,7 +71,9 @@ pub fn is_edit(line: [u8]) -> Bool {
   has_command(line, "DRAW") or has_command(line, "DROP") or is_border_edit(line)
 }
 
-pub fn is_border_edit(line: [u8]) -> Bool { has_command(line, "CUT") or has_command(line, "MERGE") }
+pub fn is_border_edit(line: [u8]) -> Bool {
+  has_command(line, "CUT") or has_command(line, "MERGE") or has_command(line, "BEND")
+}
 
 fn has_command(line: [u8], command: Str) -> Bool {
   line.words().first() is some(word) and word.equals_no_case_ascii(command)

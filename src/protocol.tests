@@ -22,6 +22,8 @@ test "a missing, extra or malformed argument is refused" {
     "CUT a - 0 0 1 1",
     "MERGE a",
     "MERGE a b c",
+    "BEND",
+    "BEND 0 0 1 1 HOLE 2",
     "PAGE 0",
     "PAGE -1 5",
     "PAGE 0 -5",
@@ -66,7 +68,18 @@ test "an edit with no valid name is still an edit" {
   expect is_edit(line) and edited_zone(line) is none
 }
 
-type Word = register | draw | cut | merge | page | commit | zones | nearest | hole | previewed
+type Word =
+  | register
+  | draw
+  | cut
+  | merge
+  | bend
+  | page
+  | commit
+  | zones
+  | nearest
+  | hole
+  | previewed
 
 test "no line panics" (words: List<(Word, Int?)>, tail: List<u8>) {
   line =

@@ -289,6 +289,11 @@ pub fn Zones.shape_in(self, draft: Draft, name: Name) -> Frozen<Shape>? {
   if draft.edits.get(name) is some(zone_edit) { zone_edit.shape } else { @shape_of(name) }
 }
 
+// The zones whose bounds meet the region.
+pub fn Zones.meeting_in(self, draft: Draft, region: Region) -> List<Zone> {
+  draft.applied_to(@meeting(region)).filter(zone => region.meets(zone.shape.bounds))
+}
+
 // ## Committing
 
 // Whether the zone would be on the map if the draft were committed.
