@@ -75,6 +75,7 @@ def any_request_without_room():
         ("NEAREST 2000002 5", "OK comb0 2.000 2000000 0 2000000 199996"),
         ("ADDRESS a7", "OK -1000000 7 -"),
         ("SHAPE comb1", f"OK {comb(1)}"),
+        ("SHAPE comb1 DRAFT", f"OK {comb(1)}"),
         ("ZONES comb2", "OK 0"),
         ("PAGE 19999 1", "OK 1"),
         ("PAGE" + " 1" * 2_000_000, "ERR syntax"),
@@ -124,7 +125,25 @@ def edits_without_room():
         editor.expect("COMMIT")
 
 
+def border_edits_without_room():
+    """A border edit that's refused for want of memory is owed, and leaves the draft as it was."""
+    requests = ["CUT comb0 tip 1000000 0 2000000 1", "MERGE comb0 post", "BEND 2000000 0 2000000 9"]
+    with Server("editing", STET_MEMORY=str(200 << 20)):
+        editor = Client()
+        editor.commit([f"DRAW comb0 {comb(0)}", "DRAW post 2000000 0 2000001 0 2000000 199996"])
+        register_a_street(editor)
+        editor.expect("BEGIN")
+        with memory_filled():
+            for request in requests:
+                editor.expect(request, "ERR unavailable")
+                editor.expect("COMMIT", "ERR incomplete -")
+                editor.expect("OVERLOOK")
+        editor.expect("SHAPE comb0 DRAFT", f"OK {comb(0)}")
+        editor.expect("MERGE comb0 post")
+
+
 too_many_previews()
 commit_without_room()
 any_request_without_room()
 edits_without_room()
+border_edits_without_room()
