@@ -34,6 +34,7 @@
 - Among the refusals that follow `exists`, a path's length comes first, then `path`, `overlap` or `apart`, then each new shape, and then the draft's quotas. But a BEND stops with `limit draft_corners` as soon as its new shapes alone are over that quota.
 - A cut may start or end where a hole touches the outline.
 - A corner that DRAW left on a straight side is still a corner, so a BEND can't span it.
+- A BEND whose path goes right round a zone turns it inside out. That's accepted if DRAW would take the new shape.
 - A BEND along a straight path moves nothing, but still counts as a DRAW of each zone that has the stretch, and tidies their rings.
 - Lookups, ZONES and plain SHAPE show the committed map, even during a session. REGISTER and UNREGISTER take effect at once, and aren't part of a draft.
 - A tie for the nearest border goes to the zone whose name sorts first. The distance is rounded to three places only in the reply.
