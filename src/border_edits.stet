@@ -17,6 +17,9 @@ pub type BorderEdit =
   | bend(path: List<Point>)
 
 pub fn BorderEdit.apply(self, zones: Zones, draft: Draft) -> Draft {
+  // The session still conflicts with all that's been committed since its BEGIN.
+  claim if succeeds { result.base == draft.base }
+
   match self {
     :cut(zone, new, path) => cut(zones, draft, zone, new, path)
     :merge(zone, other) => merge(zones, draft, zone, other)
@@ -25,6 +28,22 @@ pub fn BorderEdit.apply(self, zones: Zones, draft: Draft) -> Draft {
 }
 
 fn cut(zones: Zones, draft: Draft, zone: Name, new: Name, path: [Point]) -> Draft {
+  // It edits no other zone, and never takes the name of one.
+  claim if succeeds {
+    zones.shape_in(draft, new) is none and every name: Name {
+      name == zone or name == new or result.edits.get(name) == draft.edits.get(name)
+    }
+  }
+
+  // Both halves are on the draft's map.
+  claim if succeeds {
+    cuts.split returned _ and every cuts.split(shape, _) returned halves {
+      zones.shape_in(draft, zone) == Frozen.of(shape)
+        and zones.shape_in(result, new) == Frozen.of(halves.0)
+        and zones.shape_in(result, zone) == Frozen.of(halves.1)
+    }
+  }
+
   whole = zones.shape_in(draft, zone) else fail Refusal.missing
   if zones.shape_in(draft, new) is not none { fail Refusal.exists }
   (left, right) = cuts.split(whole, checked_path(path))
@@ -32,6 +51,22 @@ fn cut(zones: Zones, draft: Draft, zone: Name, new: Name, path: [Point]) -> Draf
 }
 
 fn merge(zones: Zones, draft: Draft, zone: Name, other: Name) -> Draft {
+  claim if succeeds {
+    every name: Name {
+      name == zone or name == other or result.edits.get(name) == draft.edits.get(name)
+    }
+  }
+
+  // One zone gets the joined shape, and the other is dropped or taken back.
+  claim if succeeds and zone != other {
+    zones.shape_in(draft, zone) is some(a)
+      and zones.shape_in(draft, other) is some(b)
+      and merges.join(a, b) returns joined
+      and zones.shape_in(result, zone) == Frozen.of(joined)
+      and result.edits.get(other)
+        == draft.edit_for(Redraw { name: other, shape: none, is_on_map: zones.has(other) })
+  }
+
   both = [zone, other].map(name => Zone {
     name,
     shape: zones.shape_in(draft, name) else fail Refusal.missing,
@@ -43,12 +78,49 @@ fn merge(zones: Zones, draft: Draft, zone: Name, other: Name) -> Draft {
 }
 
 fn bend(zones: Zones, draft: Draft, path: [Point]) -> Draft {
-  stretch = Stretch { from: path[0], to: path[path.size - 1] }
+  // Every zone that has the stretch is bent, so none is left behind by its neighbor.
+  claim if succeeds {
+    every zone: Zone {
+      if zones.would_include(draft, zone) and Stretch.of_path(path).is_part_of(zone.shape) {
+        Stretch.of_path(path).bend(zone.shape, path) returns some(bent)
+          and zones.shape_in(result, zone.name) == Frozen.of(bent)
+      }
+    }
+  }
+
+  // No other zone is edited.
+  claim if succeeds {
+    every name: Name {
+      result.edits.get(name) == draft.edits.get(name)
+        or (zones.shape_in(draft, name) is some(shape) and Stretch.of_path(path).is_part_of(shape))
+    }
+  }
+
+  stretch = Stretch.of_path(path)
   nearby = zones.meeting_in(draft, stretch.region()).sorted_by(zone => zone.name[..])
+  prove every zone: Zone {
+    if zones.would_include(draft, zone) and stretch.is_part_of(zone.shape) { nearby.has(zone) }
+  } by {
+    bends.starts_in_bounds(stretch, zone.shape)
+  }
+
   if nearby.any(zone => stretch.passes_corner_of(zone.shape)) { fail Refusal.path }
 
   var redraws = List<Redraw>(), corners = 0
-  for zone in nearby {
+  for at, zone in nearby {
+    invariant every redraw in redraws {
+      zones.shape_in(draft, redraw.name) is some(before)
+        and stretch.is_part_of(before)
+        and stretch.bend(before, path) returns some(bent)
+        and redraw.shape == Frozen.of(bent)
+    }
+
+    invariant every done in nearby[..at] {
+      if stretch.is_part_of(done.shape) {
+        any redraw in redraws { redraw.name == done.name }
+      }
+    }
+
     shape = stretch.bend(zone.shape, path) else continue
 
     // Thousands of a draft's zones may have one stretch, so don't make more than could be kept.

@@ -3,6 +3,7 @@
 import cores
 import server/config
 import server/saved_state
+import ./border_edits { BorderEdit }
 import ./drafts { Draft }
 import ./names { Name }
 import ./owed { Owed }
@@ -54,6 +55,8 @@ pub fn Session.answer(edit self, line: [u8]) -> Text {
     }
   }
 
+  claim if fails and @draft is not none and protocol.is_border_edit(line) { @owed.has(none) }
+
   @run(stoppable(() => protocol.parse(line))) catch e {
     if @draft is not none and protocol.is_edit(line) { @owed.add(protocol.edited_zone(line)) }
     fail e
@@ -71,6 +74,13 @@ fn Session.run(edit self, request: Request) -> Text {
   // If this fails, the session is as it was. An edit discards the preview of the draft before it.
   claim if fails { identical(self, old self) }
   claim if not identical(@draft, old @draft) { @preview is none }
+
+  // A border edit starts from the session's draft, and the session keeps all that it made.
+  claim if succeeds and request is :border_edit(border_edit) {
+    old @draft is some(draft) and any zones: Zones {
+      border_edit.apply(zones, draft) returns edited and identical(some(edited), @draft)
+    }
+  }
 
   // What's committed is the session's draft, against the preview that it was shown.
   claim before Zones.commit(_, draft) { identical(some(draft), old @draft) }

@@ -82,10 +82,41 @@ pub fn Draft.drop(edit self, name: Name, is_on_map: Bool) {
 // What a request makes of a zone. The shape is none if it drops the zone.
 pub data Redraw { name: Name, shape: Frozen<Shape>?, is_on_map: Bool }
 
+// What `draw` or `drop` would leave in the draft.
+pub spec fn Draft.edit_for(self, redraw: Redraw) -> Edit? {
+  did_exist = @edits.get(redraw.name)?.did_exist else redraw.is_on_map
+  if redraw.shape is not none or did_exist { Edit { shape: redraw.shape, did_exist } } else { none }
+}
+
 // The draft after a `draw` or a `drop` of each zone. Only that result is held to the quotas.
 pub fn Draft.after(self, redraws: [Redraw]) -> Draft {
+  claim if succeeds {
+    result.base == @base and every name: Name {
+      result.edits.get(name) == @edits.get(name) or any redraw in redraws { redraw.name == name }
+    }
+  }
+
+  // If a zone is given twice, one of the two counts.
+  claim if succeeds {
+    every given in redraws {
+      any redraw in redraws {
+        redraw.name == given.name and result.edits.get(given.name) == @edit_for(redraw)
+      }
+    }
+  }
+
   var edits = copy @edits
-  for redraw in redraws {
+  for at, redraw in redraws {
+    invariant every name: Name {
+      edits.get(name) == @edits.get(name) or any done in redraws[..at] { done.name == name }
+    }
+
+    invariant every given in redraws[..at] {
+      any done in redraws[..at] {
+        done.name == given.name and edits.get(given.name) == @edit_for(done)
+      }
+    }
+
     did_exist = @edits.get(redraw.name)?.did_exist else redraw.is_on_map
     if redraw.shape is none and not did_exist {
       edits.swap_remove(redraw.name)

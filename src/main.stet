@@ -7,6 +7,7 @@ import system
 import tasks
 import server/listener
 import server/saved_state
+import ./border_edits { BorderEdit }
 import ./protocol
 import ./queries
 import ./shapes { Shape }
@@ -18,6 +19,7 @@ import ./work { stoppable }
 claim before protocol.parse inside stoppable { true }
 claim before queries.run inside stoppable { true }
 claim before Shape.new inside stoppable { true }
+claim before BorderEdit.apply inside stoppable { true }
 claim before State.preview inside stoppable { true }
 claim before saved_state.Database.change inside stoppable { true }
 

@@ -286,11 +286,19 @@ fn into_zones(take rows: List<(Name, Row)>) -> List<Zone> {
 // ## The draft's map, which is this one with a draft's edits applied
 
 pub fn Zones.shape_in(self, draft: Draft, name: Name) -> Frozen<Shape>? {
+  claim every shape: Frozen<Shape> {
+    (result == shape) == @would_include(draft, Zone { name, shape })
+  }
+
   if draft.edits.get(name) is some(zone_edit) { zone_edit.shape } else { @shape_of(name) }
 }
 
 // The zones whose bounds meet the region.
 pub fn Zones.meeting_in(self, draft: Draft, region: Region) -> List<Zone> {
+  claim every zone: Zone {
+    result.has(zone) == (@would_include(draft, zone) and region.touches(zone.shape.bounds))
+  }
+
   draft.applied_to(@meeting(region)).filter(zone => region.meets(zone.shape.bounds))
 }
 
