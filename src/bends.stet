@@ -36,10 +36,6 @@ pub spec fn Stretch.is_part_of(self, shape: Shape) -> Bool {
   any edge: Edge { shape.has_edge(edge, 0) and @is_on(edge) }
 }
 
-pub proof fn starts_in_bounds(stretch: Stretch, shape: Shape) {
-  claim if stretch.is_part_of(shape) { shape.bounds.has(stretch.from) }
-}
-
 // Whether the shape has a corner on the stretch, strictly between its ends.
 pub fn Stretch.passes_corner_of(self, shape: Shape) -> Bool {
   line = Edge.of_ring(@from, @to, 0)

@@ -100,8 +100,6 @@ fn bend(zones: Zones, draft: Draft, path: [Point]) -> Draft {
   nearby = zones.meeting_in(draft, stretch.region()).sorted_by(zone => zone.name[..])
   prove every zone: Zone {
     if zones.would_include(draft, zone) and stretch.is_part_of(zone.shape) { nearby.has(zone) }
-  } by {
-    bends.starts_in_bounds(stretch, zone.shape)
   }
 
   if nearby.any(zone => stretch.passes_corner_of(zone.shape)) { fail Refusal.path }
