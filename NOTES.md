@@ -1,7 +1,7 @@
 # Notes
 
 ## Open questions
-- **What if I merge away a zone that my draft added, and someone has since committed a zone of that name?** Mine is taken back, as by DROP, so theirs shows on the draft's map from then on. Strictly, that adds ground to it, against rule 9. The alternative is to keep the name as dropped, which leaves the draft in conflict for good.
+- **Should every unknown command in a session hold up the commit?** Today it owes `-`, so after `PREVEIW`, COMMIT gets `ERR incomplete -` until OVERLOOK. The line may have been an edit, such as `DRWA east …`, `DROPwest` or a DRAW after an arrow key, and the server doesn't guess. If it owed nothing, a file of requests with one typo would commit half of a redraw, against rule 8.
 
 ## Rules that must always hold
 1. **One zone for a point.** A point inside a zone belongs to it, and a point on a border that zones share belongs to exactly one of them.
@@ -11,10 +11,12 @@
 5. **My draft is private, and commits whole or not at all.** It never undoes what someone else did to a zone after my BEGIN, whether they drew it or dropped it.
 6. **The nearest border really is the nearest,** however close the runner-up is.
 7. **What was confirmed is kept,** even through a crash or a power failure.
-8. **A commit never goes ahead without an edit of mine that was refused,** unless I've since drawn or dropped that zone, or sent OVERLOOK. After a refused CUT, MERGE or BEND, only OVERLOOK will do.
+8. **A commit never goes ahead without an edit of mine that was refused,** unless I've since drawn or dropped that zone, or sent OVERLOOK. After a refused CUT, MERGE or BEND, or an unknown command, which may be a mistyped edit, only OVERLOOK will do.
 9. **CUT and MERGE keep the ground.** They neither add ground to the draft's map nor take any away, and change only the zones that they name.
 10. **BEND opens no gap.** It changes every zone that has the stretch.
 11. **A CUT, MERGE or BEND happens whole or not at all.**
+12. **An unknown command never costs me my draft or its preview,** and the server never carries out a guess at what was meant.
+13. **After an unknown command outside a session, nothing more from that connection is carried out.**
 
 ## Other rules
 - A shared border goes to the zone whose name comes first in byte order. A zone includes all of its own border.
@@ -29,7 +31,7 @@
 - A zone has one outline, so a territory in separate parts needs a zone for each.
 - Zones in a draft may overlap until PREVIEW or COMMIT, so that a border can be moved one side at a time.
 - A refused DRAW or DROP owes the word after its command, if that's a valid name, whatever else is wrong with the line. So `DROP west east` owes just west.
-- To DROP or merge away a zone that the draft added takes that back, so it's no longer in conflict, and isn't a drop to anyone else.
+- To DROP or merge away a zone that the draft added takes that back, so it's no longer in conflict, and isn't a drop to anyone else. A zone of that name that someone has since committed then shows on the draft's map. Their commit added that ground, and the MERGE didn't.
 - A path's points count toward the limit on corners as they're sent, with any repeats. A new shape's count once its straight corners are gone.
 - Among the refusals that follow `exists`, a path's length comes first, then `path`, `overlap` or `apart`, then each new shape, and then the draft's quotas. But a BEND stops with `limit draft_corners` as soon as its new shapes alone are over that quota.
 - A cut may start or end where a hole touches the outline.
