@@ -57,6 +57,9 @@ pub fn Session.answer(edit self, line: [u8]) -> Text {
 
   claim if fails and @draft is not none and protocol.is_border_edit(line) { @owed.has(none) }
 
+  // This comes before parsing, which a shortage of memory could stop with another refusal.
+  if protocol.is_unknown(line) { fail Refusal.unknown }
+
   @run(stoppable(() => protocol.parse(line))) catch e {
     if @draft is not none and protocol.is_edit(line) { @owed.add(protocol.edited_zone(line)) }
     fail e

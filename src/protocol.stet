@@ -30,54 +30,81 @@ pub type Request =
   | commit_previewed
   | abort
 
+// The first word of a request.
+type Command =
+  | register
+  | unregister
+  | locate
+  | nearest
+  | address
+  | shape
+  | zones
+  | status
+  | begin
+  | draw
+  | drop
+  | cut
+  | merge
+  | bend
+  | overlook
+  | preview
+  | page
+  | commit
+  | abort
+
 pub fn parse(line: [u8]) -> Request {
   text = line.utf8_lossy()
   words = text.words().list()
-  command = words.first() else fail Refusal.syntax
+  if words.is_empty() { fail Refusal.syntax }
+  command = command_of(line) else fail Refusal.unknown
   arguments = words[1..]
-  match command.upper_ascii() {
-    "REGISTER" => :register(parse_addresses(arguments))
-    "UNREGISTER" => :unregister(only_name(arguments))
-    "LOCATE" => :query(:locate(parse_point(arguments)))
-    "NEAREST" => :query(:nearest(parse_point(arguments)))
-    "ADDRESS" => :query(:address(only_name(arguments)))
-    "SHAPE" => match arguments {
+  match command {
+    :register => :register(parse_addresses(arguments))
+    :unregister => :unregister(only_name(arguments))
+    :locate => :query(:locate(parse_point(arguments)))
+    :nearest => :query(:nearest(parse_point(arguments)))
+    :address => :query(:address(only_name(arguments)))
+    :shape => match arguments {
       [name, word] if word.equals_no_case_ascii("DRAFT") => :draft_shape(parse_name(name))
       else => :query(:shape(only_name(arguments)))
     }
-    "ZONES" => :query(:zones(if arguments.is_empty() { none } else { only_name(arguments) }))
-    "STATUS" => alone(:query(:status), arguments)
-    "BEGIN" => alone(:begin, arguments)
-    "DRAW" => parse_draw(arguments)
-    "DROP" => :drop(only_name(arguments))
-    "CUT" => :border_edit(parse_cut(arguments))
-    "MERGE" => :border_edit(parse_merge(arguments))
-    "BEND" => :border_edit(:bend(parse_path(arguments)))
-    "OVERLOOK" => alone(:overlook, arguments)
-    "PREVIEW" => alone(:preview, arguments)
-    "PAGE" => parse_page(arguments)
-    "COMMIT" => match arguments {
+    :zones => :query(:zones(if arguments.is_empty() { none } else { only_name(arguments) }))
+    :status => alone(:query(:status), arguments)
+    :begin => alone(:begin, arguments)
+    :draw => parse_draw(arguments)
+    :drop => :drop(only_name(arguments))
+    :cut => :border_edit(parse_cut(arguments))
+    :merge => :border_edit(parse_merge(arguments))
+    :bend => :border_edit(:bend(parse_path(arguments)))
+    :overlook => alone(:overlook, arguments)
+    :preview => alone(:preview, arguments)
+    :page => parse_page(arguments)
+    :commit => match arguments {
       [word] if word.equals_no_case_ascii("PREVIEWED") => :commit_previewed
       else => alone(:commit, arguments)
     }
-    "ABORT" => alone(:abort, arguments)
-    else => fail Refusal.unknown
+    :abort => alone(:abort, arguments)
   }
 }
 
-// Whether a line is an edit of the draft, whatever its arguments. This and `edited_zone` copy no
-// more than a name, so they work even if there wasn't the memory to parse the line.
+// This and the questions below copy no more than a name, so they work even if there isn't the
+// memory to parse the line.
+fn command_of(line: [u8]) -> Command? {
+  word = try line.words().first()
+  Command.all.first_where(command => word.equals_no_case_ascii(command.name))
+}
+
+// Whether a line has a first word, and it's no command.
+pub fn is_unknown(line: [u8]) -> Bool {
+  command_of(line) is none and line.words().first() is not none
+}
+
+// Whether a line is an edit of the draft, whatever its arguments.
 pub fn is_edit(line: [u8]) -> Bool {
-  has_command(line, "DRAW") or has_command(line, "DROP") or is_border_edit(line)
+  command_of(line) is some(:draw | :drop) or is_border_edit(line)
 }
 
-pub fn is_border_edit(line: [u8]) -> Bool {
-  has_command(line, "CUT") or has_command(line, "MERGE") or has_command(line, "BEND")
-}
-
-fn has_command(line: [u8], command: Str) -> Bool {
-  line.words().first() is some(word) and word.equals_no_case_ascii(command)
-}
+pub fn is_border_edit(line: [u8]) -> Bool { command_of(line) is some(:cut | :merge | :bend) }
 
 // The zone that a DRAW or a DROP names. It's none if there's no valid name, and for a border edit,
 // which isn't of one zone.

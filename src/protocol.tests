@@ -40,6 +40,16 @@ test "a name that isn't UTF-8 is a bad argument, and not another protocol" {
   expect parse(concat(["ADDRESS a", [u8(0xff)]])) fails :syntax
 }
 
+test "a command is unknown unless it's the whole of the first word" {
+  line = each("PREVEIW", " DROPwest", "DRA west", "\u{1b}[ADROP west", "STATUS\u{0}", "ſTATUS")
+  expect is_unknown(line) and verdict(line) == "ERR unknown"
+}
+
+test "a blank line or a bad argument isn't an unknown command" {
+  line = each("", " \t\r\u{c}", "\tsTaTuS now")
+  expect not is_unknown(line) and verdict(line) == "ERR syntax"
+}
+
 test "a request may be at its limit, but not over it" {
   expect verdict("LOCATE -1000000000 1000000000") == "OK"
   expect verdict("ADDRESS {"a".repeat(64)}") == "OK"

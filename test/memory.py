@@ -142,8 +142,20 @@ def border_edits_without_room():
         editor.expect("MERGE comb0 post")
 
 
+def unknown_commands_without_room():
+    """A command is unknown even if there isn't the memory to parse its line."""
+    with Server("strangers", STET_MEMORY=str(200 << 20)):
+        editor = Client()
+        register_a_street(editor)
+        with memory_filled():
+            stranger = Client()
+            assert stranger.ask_all(["HELLO" + " 1" * 500_000, "UNREGISTER a7"]) == ["ERR unknown", ""]
+        editor.expect("ADDRESS a7", "OK -1000000 7 -")
+
+
 too_many_previews()
 commit_without_room()
 any_request_without_room()
 edits_without_room()
 border_edits_without_room()
+unknown_commands_without_room()
