@@ -605,6 +605,34 @@ test "of a border edit and a drop of its zone that are sent at once, just one co
   })
 }
 
+// ## Unknown commands
+
+test "an HTTP request is an unknown command, and nothing after it is carried out" {
+  with_town(() => {
+    body = each("UNREGISTER mill", "BEGIN\nUNREGISTER mill")
+    reply = write_bytes("browser", "POST / HTTP/1.1{each("\n", "\r\n")}{body}\n", 1s)
+    expect reply.bytes() == "ERR unknown\n" and reply.is_closed()
+    expect send("bo", "ADDRESS mill") == "OK 17 5 east"
+  })
+}
+
+test "an HTTP request can't open a session by its method" {
+  with_town(() => {
+    reply = write_bytes("browser", "BEGIN / HTTP/1.1\r\nHost: zones\r\n\r\nUNREGISTER mill\n", 1s)
+    expect reply.bytes() == "ERR syntax\nERR unknown\n" and reply.is_closed()
+    expect send("bo", "ADDRESS mill") == "OK 17 5 east"
+  })
+}
+
+test "nothing inside a TLS or STUN message is carried out" {
+  header: List<u8> = each([0x16, 3, 1, 0, 64, 1, 0, 0, 60], [0, 1, 0, 16, 0x21, 0x12, 0xa4, 0x42])
+  with_town(() => {
+    reply = write_bytes("browser", concat([header, "\nBEGIN\nUNREGISTER mill\n"]), 1s)
+    expect reply.bytes() == "ERR unknown\n" and reply.is_closed()
+    expect send("bo", "ADDRESS mill") == "OK 17 5 east"
+  })
+}
+
 // ## Against a plain server
 
 // With so few zones, addresses and places, the clients keep getting in each other's way.

@@ -10,6 +10,10 @@ pub const options: listener.Options = listener.Options {
   idle_timeout: 30m,
   request_read_timeout: 1m,
   shutdown_timeout: 10s,
+
+  // Without this, the listener hangs up on HTTP with no reply. A browser's request still gets no
+  // further than an unknown command, since it has no session.
+  http: true,
 }
 
 pub fn handle_connection(edit connection: listener.Connection) {
