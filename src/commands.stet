@@ -27,6 +27,8 @@ pub type Session {
 
 pub fn Session.new() -> Session { Session {} }
 
+pub fn Session.is_open(self) -> Bool { @draft is not none }
+
 spec fn is_write(request: Request) -> Bool {
   request is :register(_) | :unregister(_) | :commit | :commit_previewed
 }
@@ -40,7 +42,8 @@ spec fn settles(request: Request, zone: Name?) -> Bool {
 
 // Returns the reply to a line, without its last newline.
 pub fn Session.answer(edit self, line: [u8]) -> Text {
-  // A refusal keeps the draft, its preview and all that was owed. Only an edit's adds to that.
+  // A refusal keeps the draft, its preview and all that was owed. It only adds to that for an edit
+  // or an unknown command.
   claim if fails {
     identical(@draft, old @draft) and identical(@preview, old @preview) and every zone: Name? {
       if (old @owed).has(zone) { @owed.has(zone) }
@@ -50,6 +53,8 @@ pub fn Session.answer(edit self, line: [u8]) -> Text {
   claim if fails {
     if @draft is not none and protocol.is_edit(line) {
       @owed.has(protocol.edited_zone(line)) or @owed.has(none)
+    } else if @draft is not none and protocol.is_unknown(line) {
+      @owed.has(none)
     } else {
       identical(@owed, old @owed)
     }
@@ -58,7 +63,10 @@ pub fn Session.answer(edit self, line: [u8]) -> Text {
   claim if fails and @draft is not none and protocol.is_border_edit(line) { @owed.has(none) }
 
   // This comes before parsing, which a shortage of memory could stop with another refusal.
-  if protocol.is_unknown(line) { fail Refusal.unknown }
+  if protocol.is_unknown(line) {
+    if @draft is not none { @owed.add(none) }  // It may be a mistyped edit.
+    fail Refusal.unknown
+  }
 
   @run(stoppable(() => protocol.parse(line))) catch e {
     if @draft is not none and protocol.is_edit(line) { @owed.add(protocol.edited_zone(line)) }

@@ -607,6 +607,71 @@ test "of a border edit and a drop of its zone that are sent at once, just one co
 
 // ## Unknown commands
 
+test "an unknown command keeps the draft" {
+  with_town(() => {
+    expect send("ann", "CUT east strip 14 0 14 10\nMERGE west strip") == "OK\nOK"
+    expect send("ann", "PREVEIW") == "ERR unknown"
+    expect draft_shape("west") == "OK 0 0 14 0 14 10 0 10"
+    expect send("ann", "PREVIEW") == "OK 1 stranded 0 lost 1 gained 0"
+  })
+}
+
+test "an unknown command keeps the preview, which commits after OVERLOOK" {
+  with_town(() => {
+    expect send("ann", "DROP west\nPREVIEW") == "OK\nOK 1 stranded 1 lost 0 gained 0"
+    expect send("ann", "PAEG 0 10") == "ERR unknown"
+    expect send("ann", "PAGE 0 10") == "OK 1\nstranded bakery 1 5 west -"
+    expect send("ann", "COMMIT PREVIEWED") == "ERR incomplete -"
+    expect send("ann", "OVERLOOK\nCOMMIT PREVIEWED\nADDRESS bakery") == "OK\nOK\nOK 1 5 -"
+  })
+}
+
+test "unknown commands that are sent together each get one reply, whatever their bytes" {
+  with_server(() => {
+    draw_west_and_east()
+    lines = concat(["BEGIN\nHELP\n\u{1b}[A\n", [u8(0xff)], "\nLOCATE 12 5\n"])
+    reply = write_bytes("ann", lines, 1s)
+    expect reply.bytes() == "OK\nERR unknown\nERR unknown\nERR unknown\nOK east\n"
+    expect not reply.is_closed()
+
+    for byte in 0..=255 {
+      if byte == '\n' { continue }
+      expect write_bytes("ann", concat(["AB", [u8(byte)], "ORT\nBEGIN\n"]), 1s).bytes()
+        == "ERR unknown\nERR in_session\n"
+    }
+  })
+}
+
+test "an unknown command closes the connection once its session has ended" {
+  with_town(() => {
+    expect send("ann", "STAUTS\nBEGIN") == "ERR unknown\nERR in_session"
+    ending = each("ABORT", "OVERLOOK\nCOMMIT", "OVERLOOK\nPREVIEW\nCOMMIT PREVIEWED")
+    for request in ending.lines() { expect send("ann", request).starts_with("OK") }
+    reply = write_bytes("ann", "STAUTS\nUNREGISTER mill\n", 1s)
+    expect reply.bytes() == "ERR unknown\n" and reply.is_closed()
+    expect send("bo", "ADDRESS mill") == "OK 17 5 east"
+  })
+}
+
+test "half of a redraw isn't committed when the other half's command is mistyped" {
+  east = "east {strip(6, 20)}"
+  typo = each("DRWA {east}", "\u{1b}[ADRAW {east}", "DROPeast")
+  with_server(() => {
+    draw_the_village()
+    expect send("ann", "BEGIN\nDRAW west {strip(0, 6)}\n{typo}\nCOMMIT\nADDRESS school")
+      == "OK\nOK\nERR unknown\nERR incomplete -\nOK 8 5 west"
+    expect draft_shape("east") == "OK {strip(10, 20)}"
+    expect send("ann", "DRAW {east}\nCOMMIT") == "OK\nERR incomplete -"
+    expect send("ann", "OVERLOOK\nCOMMIT\nADDRESS school") == "OK\nOK\nOK 8 5 east"
+  })
+}
+
+test "a blank line neither closes a connection nor owes anything" {
+  with_server(() => {
+    expect send("ann", "\nBEGIN\n \t\nCOMMIT") == "ERR syntax\nOK\nERR syntax\nOK"
+  })
+}
+
 test "an HTTP request is an unknown command, and nothing after it is carried out" {
   with_town(() => {
     body = each("UNREGISTER mill", "BEGIN\nUNREGISTER mill")
@@ -641,7 +706,7 @@ fn random_action(edit rng: random.Rng) -> Action {
   zone = "z{number}"
   address = "a{rng.below(8)}"
   left = rng.below(12)
-  match rng.below(48) {
+  match rng.below(49) {
     0 => :begin
     1..=5 => :draw(zone, Strip { left, right: left + 1 + rng.below(4) })
     6..=7 => :drop(zone)
@@ -660,6 +725,7 @@ fn random_action(edit rng: random.Rng) -> Action {
     37..=40 => :cut(zone, "z{rng.below(4)}", left)
     41..=44 => :merge(zone, "z{(number + 1 + rng.below(3)) % 4}")
     45..=46 => :bend(left, left - 1 + rng.below(3))
+    47 => :unknown(if rng.below(2) == 0 { "PREVEIW" } else { "DORP {zone}" })
     else => :status
   }
 }
@@ -677,6 +743,7 @@ test "clients that take turns get a plain server's replies, through disconnectio
       reply = send(client, action.line())
       expect model.run(client, action).has(reply)
       if reply.words().list() is ["ERR", reason, ..] { refusals.add(reason) }
+      if is_idle and action is :unknown(_) { close(client) }  // The server has hung up.
 
       if step % 400 == 399 {
         power_loss()
@@ -690,6 +757,6 @@ test "clients that take turns get a plain server's replies, through disconnectio
 
     expect refusals.keys().sorted().join(" ")
       == "apart conflict crossing exists hole in_session incomplete missing no_preview no_session "
-        + "overlap path short stale syntax"
+        + "overlap path short stale syntax unknown"
   })
 }

@@ -35,6 +35,7 @@ pub type Action =
   | merge(zone: Text, other: Text)  // They differ.
   | bend(from: Int, to: Int)
   | slip(Text, Slip)
+  | unknown(line: Text)
   | overlook
   | preview
   | page
@@ -57,6 +58,7 @@ pub fn Action.line(self) -> Text {
     :merge(zone, other) => "MERGE {zone} {other}"
     :bend(from, to) => "BEND {from} 0 {to} 0 {to} 10 {from} 10"
     :slip(zone, slip) => slip.line.replace("Z", zone)
+    :unknown(line) => line
     :overlook => "OVERLOOK"
     :preview => "PREVIEW"
     :page => "PAGE 0 99"
@@ -118,6 +120,10 @@ pub fn Server.run(edit self, client: Str, action: Action) -> List<Text> {
         else return [if slip.reason == "syntax" { "ERR syntax" } else { "ERR no_session" }]
       if slip.owes != "" { session.owed.add(slip.owes.replace("Z", zone)) }
       return ["ERR {slip.reason}"]
+    }
+    :unknown(_) => {
+      if edit @sessions.get(client) is some(session) { session.owed.add("-") }
+      return ["ERR unknown"]
     }
     :overlook => {
       edit session = @sessions.get(client) else return ["ERR no_session"]

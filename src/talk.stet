@@ -23,8 +23,10 @@ pub fn handle_connection(edit connection: listener.Connection) {
     line = connection.read_line(Limit.line_bytes.max)
     reply = session.answer(line) catch e {
       match e {
-        // The client may be speaking another protocol, so its later lines mustn't run as commands.
-        Refusal(:unknown) => return connection.send("{Refusal.unknown.reply()}\n")
+        // A client with no session may be speaking another protocol, so its later lines mustn't run
+        // as commands.
+        Refusal(:unknown) if not session.is_open() =>
+          return connection.send("{Refusal.unknown.reply()}\n")
         Refusal(refusal) => refusal.reply()
         tasks.StopReport(report) => {
           Log.line("a request was stopped: {report}")
