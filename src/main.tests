@@ -544,6 +544,16 @@ test "merging away a zone that my draft added leaves someone else's of that name
   })
 }
 
+test "once my zone is merged away, someone else's of that name shows on the draft's map" {
+  with_town(() => {
+    expect send("ann", "CUT east strip 14 0 14 10") == "OK"
+    commit("DRAW strip 30 0 40 0 40 10 30 10")
+    expect send("ann", "MERGE west strip") == "OK"
+    expect draft_shape("strip") == "OK 30 0 40 0 40 10 30 10"
+    expect send("ann", "COMMIT\nSTATUS") == "OK\nOK zones 3 addresses 3"
+  })
+}
+
 test "a bend puts a corner on a slanted edge, for a cut to start from" {
   with_town(() => {
     expect send("ann", "BEND 10 0 13 7 10 10\nBEND 10 0 11 3 13 7\nCUT east upper 11 3 20 3")
