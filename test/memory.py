@@ -147,10 +147,18 @@ def unknown_commands_without_room():
     with Server("strangers", STET_MEMORY=str(200 << 20)):
         editor = Client()
         register_a_street(editor)
+        editor.expect("BEGIN")
+        editor.expect(f"DRAW street {STREET}")
+        editor.expect("PREVIEW", "OK 20000 stranded 0 lost 0 gained 20000")
         with memory_filled():
             stranger = Client()
             assert stranger.ask_all(["HELLO" + " 1" * 500_000, "UNREGISTER a7"]) == ["ERR unknown", ""]
+            editor.expect("DRWA long" + " 1" * 500_000, "ERR unknown")
+            assert set(editor.ask_all(["PREVEIW"] * 1_000_000)) == {"ERR unknown"}
         editor.expect("ADDRESS a7", "OK -1000000 7 -")
+        editor.expect("OVERLOOK")
+        editor.expect("COMMIT PREVIEWED")
+        editor.expect("ADDRESS a7", "OK -1000000 7 street")
 
 
 too_many_previews()
