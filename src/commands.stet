@@ -62,6 +62,9 @@ pub fn Session.answer(edit self, line: [u8]) -> Text {
 
   claim if fails and @draft is not none and protocol.is_border_edit(line) { @owed.has(none) }
 
+  // An unknown command is always refused, and nothing is run in its place.
+  claim if protocol.is_unknown(line) { fails Refusal.unknown and Session.run never called }
+
   // This comes before parsing, which a shortage of memory could stop with another refusal.
   if protocol.is_unknown(line) {
     if @draft is not none { @owed.add(none) }  // It may be a mistyped edit.

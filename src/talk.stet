@@ -4,6 +4,7 @@ import net
 import tasks
 import server/listener
 import ./commands { Session }
+import ./protocol
 import ./refusal { Limit, Refusal }
 
 pub const options: listener.Options = listener.Options {
@@ -17,6 +18,16 @@ pub const options: listener.Options = listener.Options {
 }
 
 pub fn handle_connection(edit connection: listener.Connection) {
+  // No line is answered after an unknown command outside a session.
+  claim before Session.answer {
+    every Session.answer(left, line) failed _ { left.is_open() or not protocol.is_unknown(line) }
+  }
+
+  // This only hangs up on a client that has no session to lose.
+  claim if succeeds {
+    any Session.answer(left, _) failed Refusal.unknown { not left.is_open() }
+  }
+
   var session = Session()
   loop {
     connection.mark_idle()  // A shutdown doesn't wait for a connection that is between requests.
