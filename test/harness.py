@@ -13,9 +13,19 @@ class Server:
         self.environment = os.environ | settings
         self.command = [os.environ["PROGRAM"], "--listen", f"127.0.0.1:{PORT}", "--data", folder]
 
+    def start(self, log=None):
+        """Returns whether it's listening."""
+        self.process = subprocess.Popen(
+            self.command, stdout=subprocess.PIPE, stderr=log, env=self.environment
+        )
+        return self.process.stdout.readline().startswith(b"listening")
+
+    def stop(self):
+        self.process.terminate()
+        assert self.process.wait(60) == 0
+
     def __enter__(self):
-        self.process = subprocess.Popen(self.command, stdout=subprocess.PIPE, env=self.environment)
-        assert self.process.stdout.readline().startswith(b"listening")
+        assert self.start()
         return self
 
     def __exit__(self, *_):

@@ -81,8 +81,7 @@ def many_zones():
         client = Client()
         client.expect("STATUS", "OK zones 90000 addresses 1000000")
         client.expect("ADDRESS a999999", "OK 39961 24976 z399.249")
-        server.process.terminate()
-        assert server.process.wait(60) == 0
+        server.stop()
 
 
 def many_corners():
