@@ -1,4 +1,4 @@
-// A zone's shape. Only `Shape.new` makes one, so every Shape has passed its checks.
+// A zone's shape. Only `Shape.new` makes a new one, so every Shape has passed its checks.
 import server/store
 import ./bounds { Bounds }
 import ./edges { Edge }
@@ -18,6 +18,25 @@ pub type Shape { pub readonly rings: List<Ring>, pub readonly bounds: Bounds }
   }
 
 pub Shape is store.Row
+
+pub data SavedShape { rings: List<Ring>, bounds: Bounds }
+
+// The store's reader leaves a list with room for up to twice its items. That's given back, or a map
+// would need more memory after a restart than it did when it was accepted.
+pub Shape is StandIn {
+  fn stand_in(self) -> SavedShape { SavedShape { rings: @rings, bounds: @bounds } }
+
+  fn from_stand_in(take saved: SavedShape) -> Shape? {
+    var rings = take saved.rings
+    rings.shrink_to_fit()
+    for edit ring in rings { ring.shrink_to_fit() }
+
+    bounds = saved.bounds
+    if not bounds.is_on_grid() { return none }
+    if not rings.all(ring => ring.all(corner => bounds.has(corner))) { return none }
+    Shape { rings, bounds }
+  }
+}
 
 // As DRAW takes it.
 pub Shape is Shown {

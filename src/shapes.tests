@@ -1,3 +1,5 @@
+import bytes
+import codec
 import random
 import ./layout { Zone }
 import ./model { Rings, rings_of }
@@ -47,6 +49,16 @@ test "a hole has to be inside the outline, and clear of the other holes" {
 
 test "a hole may touch another ring at a point" {
   expect verdict(rings_of("{square}, 0 0 5 4 4 5, 5 4 10 5 6 6")) == "OK"
+}
+
+test "a shape is saved in the bytes that every earlier build used" {
+  rings = rings_of("0 0 9 0 0 9, 1 1 1 2 2 1")
+  shape = Shape(rings[0], rings[1..])
+  var row = List<u8>()
+  bytes.write_row(shape, edit row)
+  expect codec.hex(row)
+    == "82f13a5e9762a3028badf8b2000009000009a3028badf8b2010101020201848d2506552c7b3afe00090900"
+  expect bytes.read_row<Shape>(row) == shape
 }
 
 test "a tidy shape has no straight corners, starts each ring at its least, and sorts its holes" {
