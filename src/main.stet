@@ -8,6 +8,7 @@ import tasks
 import server/listener
 import server/saved_state
 import ./border_edits { BorderEdit }
+import ./memory
 import ./protocol
 import ./queries
 import ./shapes { Shape }
@@ -43,10 +44,13 @@ fn serve(address: net.Address) {
 // The exit code is 2 for a bad option, 3 if the data is in use, 4 if it's damaged, and 1 for any
 // other failure.
 fn main() {
+  claim before listener.serve { memory.check_can_serve returned _ }
+
   system.private_file_modes()  // so that this machine's other users can't read the addresses
   options = cli.read<Options>("zones")
   folder: Path = options.data?.path() else "data"
   with saved_state.Store = database.open_in(folder, saved_state.Options {}) {
+    memory.check_can_serve()
     database.upkeep().run(() => serve(options.listen))
   }
 }
