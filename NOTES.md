@@ -10,7 +10,7 @@
 4. **The preview is exact.** It lists every address whose zone would change, once, and no other.
 5. **My draft is private, and commits whole or not at all.** It never undoes what someone else did to a zone after my BEGIN, whether they drew it or dropped it.
 6. **The nearest border really is the nearest,** however close the runner-up is.
-7. **What was confirmed is kept,** even through a crash or a power failure.
+7. **What was confirmed is kept,** even through a crash or a power failure. A server that accepted my data serves it again after a restart with the same settings.
 8. **A commit never goes ahead without an edit of mine that was refused,** unless I've since drawn or dropped that zone, or sent OVERLOOK. After a refused CUT, MERGE or BEND, or an unknown command, which may be a mistyped edit, only OVERLOOK will do.
 9. **CUT and MERGE keep the ground.** They neither add ground to the draft's map nor take any away, and change only the zones that they name.
 10. **BEND opens no gap.** It changes every zone that has the stretch.
@@ -24,7 +24,8 @@
 - If two sessions redraw the same zone, the second commit is refused, even if its shapes would fit.
 - A preview's pages describe the moment that it was made. A plain COMMIT doesn't recheck it, and goes ahead if the shapes fit.
 - There's no sign-in, so anyone who can connect may edit.
-- A client has no quota of memory. So idle sessions that hold large previews can get everyone's DRAW, PREVIEW and large commits refused as `unavailable`, until they end.
+- A client has no quota of memory. So idle sessions that hold large previews can get everyone's DRAW, PREVIEW, REGISTER and commits refused as `unavailable`, until they end.
+- When memory is full, a REGISTER that only moves addresses can be refused as `unavailable` too.
 - A ring may go either way round, and may repeat a corner straight away or at its end. SHAPE gives outlines counterclockwise and holes clockwise, without the repeats.
 - A hole may touch the outline or another hole at single points, even if that cuts the zone in two. Its rim belongs to the zone.
 - Two zones' borders, whether outlines or rims, may cross at a point where both zones are pinched to nothing, since the zones then share no ground.

@@ -115,8 +115,8 @@ fn Session.run(edit self, request: Request) -> Text {
 
   match request {
     :query(query) => return stoppable(() => queries.run(database.state(), query))
-    :register(batch) => change(state => state.addresses.register(batch))
-    :unregister(name) => change(state => state.addresses.unregister(name))
+    :register(batch) => change(only_removes: false, state => state.addresses.register(batch))
+    :unregister(name) => change(only_removes: true, state => state.addresses.unregister(name))
     :begin => {
       if @draft is not none { fail Refusal.in_session }
       @draft = Draft(database.state().zones.revision)
@@ -163,14 +163,14 @@ fn Session.run(edit self, request: Request) -> Text {
     :commit => {
       draft = @draft else fail Refusal.no_session
       @owed.check_none()
-      change(state => state.zones.commit(draft))
+      change(draft.only_drops(), state => state.zones.commit(draft))
       self = Session()
     }
     :commit_previewed => {
       draft = @draft else fail Refusal.no_session
       shown = @preview else fail Refusal.no_preview
       @owed.check_none()
-      change(state => state.commit_previewed(draft, shown))
+      change(draft.only_drops(), state => state.commit_previewed(draft, shown))
       self = Session()
     }
     :abort => {

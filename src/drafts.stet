@@ -141,6 +141,8 @@ fn Draft.set(edit self, name: Name, take new_edit: Edit) {
 
 fn Edit.corners(self) -> Int { @shape?.corners() else 0 }
 
+pub fn Draft.only_drops(self) -> Bool { @corners == 0 }
+
 pub fn Draft.dropped(self) -> List<Name> {
   claim every name: Name {
     result.has(name) == (@edits.get(name) is some(zone_edit) and zone_edit.shape is none)

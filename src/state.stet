@@ -7,6 +7,7 @@ import server/store
 import ./addresses { Address, Addresses }
 import ./drafts { Draft }
 import ./layout { Zone }
+import ./memory
 import ./names { Name }
 import ./previews { Preview }
 import ./refusal { Refusal }
@@ -93,8 +94,18 @@ pub fn State.commit_previewed(edit self, draft: Draft, shown: Preview) {
 
 pub const database = saved_state.Database<State>.new()
 
+fn State.rows(self) -> Int { @addresses.size() + @zones.size() }
+
 // Runs `apply` on a copy of the latest State, and waits until its edits are on disk. If it fails,
-// they're discarded. Changes run one at a time.
-pub fn change(apply: pure fn(edit State) fails Refusal uses nothing) {
-  stoppable(() => database.change(rules.no_caller(), (state, _) => apply(edit state)))
+// they're discarded. Changes run one at a time. Unless it only removes data, it's refused if a
+// restart might not have the memory for it.
+pub fn change(only_removes: Bool, apply: pure fn(edit State) fails Refusal uses nothing) {
+  // A change can't measure memory, so it counts rows, with those of any change that goes before it.
+  max_rows = memory.room_for_rows().map(room => database.state().rows() + room)
+  stoppable(() => database.change(rules.no_caller(), (state, _) => {
+    apply(edit state)
+    if not only_removes and max_rows is some(most) and state.rows() > most {
+      fail Refusal.unavailable
+    }
+  }))
 }
