@@ -708,6 +708,30 @@ test "nothing inside a TLS or STUN message is carried out" {
   })
 }
 
+// ## Overlooking one name
+
+test "getting past a typo doesn't wave through a refused DRAW" {
+  with_town(() => {
+    expect send("ann", "DRAW west {strip(0, 6)}\nDRAW east 6 0 20 10 20 0 6 10\nPREVEIW\nCOMMIT")
+      == "OK\nERR crossing\nERR unknown\nERR incomplete -"
+    expect send("ann", "OVERLOOK -\nCOMMIT") == "OK\nERR incomplete east"
+    expect send("ann", "DRAW east {strip(6, 20)}\nCOMMIT\nLOCATE 8 5") == "OK\nOK\nOK east"
+  })
+}
+
+test "OVERLOOK settles just the name that it's given, and keeps the draft and its preview" {
+  with_town(() => {
+    expect send("bo", "OVERLOOK -") == "ERR no_session"
+    expect send("ann", "DROP west\nPREVIEW") == "OK\nOK 1 stranded 1 lost 0 gained 0"
+    expect send("ann", "DROP a\nDROP b") == "ERR missing\nERR missing"
+    expect send("ann", "OVERLOOK a b\nOVERLOOK !") == "ERR syntax\nERR syntax"
+    expect send("ann", "OVERLOOK A\nCOMMIT") == "OK\nERR incomplete a"
+    expect send("ann", "overlook a\nCOMMIT") == "OK\nERR incomplete b"
+    expect send("ann", "HELP\nOVERLOOK b\nCOMMIT") == "ERR unknown\nOK\nERR incomplete -"
+    expect send("ann", "OVERLOOK -\nCOMMIT PREVIEWED\nADDRESS bakery") == "OK\nOK\nOK 1 5 -"
+  })
+}
+
 // ## Against a plain server
 
 // With so few zones, addresses and places, the clients keep getting in each other's way.
