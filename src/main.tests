@@ -740,7 +740,7 @@ fn random_action(edit rng: random.Rng) -> Action {
   zone = "z{number}"
   address = "a{rng.below(8)}"
   left = rng.below(12)
-  match rng.below(49) {
+  match rng.below(53) {
     0 => :begin
     1..=5 => :draw(zone, Strip { left, right: left + 1 + rng.below(4) })
     6..=7 => :drop(zone)
@@ -760,6 +760,8 @@ fn random_action(edit rng: random.Rng) -> Action {
     41..=44 => :merge(zone, "z{(number + 1 + rng.below(3)) % 4}")
     45..=46 => :bend(left, left - 1 + rng.below(3))
     47 => :unknown(if rng.below(2) == 0 { "PREVEIW" } else { "DORP {zone}" })
+    48..=49 => :overlook_one(zone)
+    50..=51 => :overlook_one("-")
     else => :status
   }
 }

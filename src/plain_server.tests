@@ -24,7 +24,7 @@ pub table Slip | line: Str                                   | reason: Str | owe
   bad_merge    | "Merge Z Z"                                 | "syntax"    | "-"
   bad_bend     | "bend 10 0"                                 | "syntax"    | "-"
   bad_lookup   | "SHAPE Z now"                               | "syntax"    | ""
-  bad_overlook | "OVERLOOK Z"                                | "syntax"    | ""
+  bad_overlook | "OVERLOOK Z -"                              | "syntax"    | ""
 }
 
 pub type Action =
@@ -37,6 +37,7 @@ pub type Action =
   | slip(Text, Slip)
   | unknown(line: Text)
   | overlook
+  | overlook_one(Text)  // a zone, or "-"
   | preview
   | page
   | commit
@@ -60,6 +61,7 @@ pub fn Action.line(self) -> Text {
     :slip(zone, slip) => slip.line.replace("Z", zone)
     :unknown(line) => line
     :overlook => "OVERLOOK"
+    :overlook_one(word) => "OVERLOOK {word}"
     :preview => "PREVIEW"
     :page => "PAGE 0 99"
     :commit => "COMMIT"
@@ -128,6 +130,10 @@ pub fn Server.run(edit self, client: Str, action: Action) -> List<Text> {
     :overlook => {
       edit session = @sessions.get(client) else return ["ERR no_session"]
       session.owed.clear()
+    }
+    :overlook_one(word) => {
+      edit session = @sessions.get(client) else return ["ERR no_session"]
+      session.owed.swap_remove(word)
     }
     :preview => return @preview(client)
     :page => {
