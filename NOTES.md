@@ -1,7 +1,7 @@
 # Notes
 
 ## Open questions
-- **Should every unknown command in a session hold up the commit?** Today it owes `-`, so after `PREVEIW`, COMMIT gets `ERR incomplete -` until OVERLOOK. The line may have been an edit, such as `DRWA east …`, `DROPwest` or a DRAW after an arrow key, and the server doesn't guess. If it owed nothing, a file of requests with one typo would commit half of a redraw, against rule 8.
+- **Should a nearly full server accept exactly the same requests after a restart?** Today it serves all of its data, and takes removals. But addresses and long names can take up to a sixth more memory once they're loaded again, so a DRAW, PREVIEW or REGISTER that just fitted before can get `unavailable` after.
 
 ## Rules that must always hold
 1. **One zone for a point.** A point inside a zone belongs to it, and a point on a border that zones share belongs to exactly one of them.
@@ -11,7 +11,7 @@
 5. **My draft is private, and commits whole or not at all.** It never undoes what someone else did to a zone after my BEGIN, whether they drew it or dropped it.
 6. **The nearest border really is the nearest,** however close the runner-up is.
 7. **What was confirmed is kept,** even through a crash or a power failure. A server that accepted my data serves it again after a restart with the same settings.
-8. **A commit never goes ahead without an edit of mine that was refused,** unless I've since drawn or dropped that zone, or sent OVERLOOK. After a refused CUT, MERGE or BEND, or an unknown command, which may be a mistyped edit, only OVERLOOK will do.
+8. **A commit never goes ahead without an edit of mine that was refused,** unless I've since drawn, dropped or overlooked that zone. Every unknown command in a session owes `-`, since it may be a mistyped edit, and so does a refused CUT, MERGE or BEND. Only OVERLOOK settles that. Overlooking one name, or `-`, settles no other.
 9. **CUT and MERGE keep the ground.** They neither add ground to the draft's map nor take any away, and change only the zones that they name.
 10. **BEND opens no gap.** It changes every zone that has the stretch.
 11. **A CUT, MERGE or BEND happens whole or not at all.**

@@ -36,6 +36,7 @@ spec fn is_write(request: Request) -> Bool {
 spec fn settles(request: Request, zone: Name?) -> Bool {
   match request {
     :draw(name, _, _) | :drop(name) => zone == name
+    :overlook_one(overlooked) => zone == overlooked
     else => request is :overlook | :abort
   }
 }
@@ -151,6 +152,10 @@ fn Session.run(edit self, request: Request) -> Text {
     :overlook => {
       if @draft is none { fail Refusal.no_session }
       @owed = Owed()
+    }
+    :overlook_one(zone) => {
+      if @draft is none { fail Refusal.no_session }
+      @owed.settle(zone)
     }
     :preview => return @make_preview()
     :page(offset, count) => {

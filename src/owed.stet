@@ -29,7 +29,9 @@ pub fn Owed.add(edit self, zone: Name?) {
   }
 }
 
-pub fn Owed.settle(edit self, name: Name) { @names.swap_remove(name) }
+pub fn Owed.settle(edit self, zone: Name?) {
+  if zone is some(name) { @names.swap_remove(name) } else { @has_unnamed = false }
+}
 
 // Fails with the first that's owed in byte order, where "-" comes before any name.
 pub fn Owed.check_none(self) {

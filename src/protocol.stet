@@ -24,6 +24,7 @@ pub type Request =
   | border_edit(BorderEdit)
   | draft_shape(Name)
   | overlook
+  | overlook_one(Name?)  // none for "-"
   | preview
   | page(offset: Size, count: Size)
   | commit
@@ -76,7 +77,11 @@ pub fn parse(line: [u8]) -> Request {
     :cut => :border_edit(parse_cut(arguments))
     :merge => :border_edit(parse_merge(arguments))
     :bend => :border_edit(:bend(parse_path(arguments)))
-    :overlook => alone(:overlook, arguments)
+    :overlook => match arguments {
+      [] => :overlook
+      ["-"] => :overlook_one(none)
+      else => :overlook_one(only_name(arguments))
+    }
     :preview => alone(:preview, arguments)
     :page => parse_page(arguments)
     :commit => match arguments {

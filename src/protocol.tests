@@ -30,7 +30,10 @@ test "a missing, extra or malformed argument is refused" {
     "ZONES a b",
     "SHAPE a DRAFT now",
     "BEGIN now",
-    "OVERLOOK west",
+    "OVERLOOK west east",
+    "OVERLOOK - -",
+    "OVERLOOK --",
+    "OVERLOOK {"a".repeat(65)}",
     "COMMIT PREVIEW",
   )
   expect verdict(line) == "ERR syntax"
