@@ -732,6 +732,25 @@ test "OVERLOOK settles just the name that it's given, and keeps the draft and it
   })
 }
 
+// ## A draft that should have been discarded
+
+test "a refused ABORT holds up the commit, but only in a session" {
+  with_town(() => {
+    expect send("ann", "DROP west\nABORT now\nCOMMIT") == "OK\nERR syntax\nERR incomplete -"
+    expect send("ann", "ABORT\nABORT now") == "OK\nERR syntax"
+    expect send("ann", "BEGIN\nCOMMIT\nLOCATE 1 5") == "OK\nOK\nOK west"
+  })
+}
+
+test "a draft whose commit was refused isn't committed with the next one in the file" {
+  with_town(() => {
+    first = "BEGIN\nDROP west\nCOMMIT PREVIEWED"
+    second = "BEGIN\nDRAW far 30 0 40 0 40 10\nCOMMIT"
+    expect send("bo", "{first}\n{second}\nLOCATE 1 5")
+      == "OK\nOK\nERR no_preview\nERR in_session\nOK\nERR incomplete -\nOK west"
+  })
+}
+
 // ## Against a plain server
 
 // With so few zones, addresses and places, the clients keep getting in each other's way.
