@@ -43,8 +43,8 @@ spec fn settles(request: Request, zone: Name?) -> Bool {
 
 // Returns the reply to a line, without its last newline.
 pub fn Session.answer(edit self, line: [u8]) -> Text {
-  // A refusal keeps the draft, its preview and all that was owed. It only adds to that for an edit
-  // or an unknown command.
+  // A refusal keeps the draft, its preview and all that was owed. It only adds to that for an edit,
+  // a BEGIN, an ABORT or an unknown command.
   claim if fails {
     identical(@draft, old @draft) and identical(@preview, old @preview) and every zone: Name? {
       if (old @owed).has(zone) { @owed.has(zone) }
@@ -54,7 +54,7 @@ pub fn Session.answer(edit self, line: [u8]) -> Text {
   claim if fails {
     if @draft is not none and protocol.is_edit(line) {
       @owed.has(protocol.edited_zone(line)) or @owed.has(none)
-    } else if @draft is not none and protocol.is_unknown(line) {
+    } else if @draft is not none and (protocol.is_unknown(line) or protocol.is_begin_or_abort(line)) {
       @owed.has(none)
     } else {
       identical(@owed, old @owed)

@@ -23,6 +23,8 @@ pub table Slip | line: Str                                   | reason: Str | owe
   bad_cut      | "cut Z half 0 0"                            | "syntax"    | "-"
   bad_merge    | "Merge Z Z"                                 | "syntax"    | "-"
   bad_bend     | "bend 10 0"                                 | "syntax"    | "-"
+  bad_begin    | "begin Z" | "syntax" | "-"
+  bad_abort    | "Abort Z" | "syntax" | "-"
   bad_lookup   | "SHAPE Z now"                               | "syntax"    | ""
   bad_overlook | "OVERLOOK Z -"                              | "syntax"    | ""
 }
@@ -108,7 +110,11 @@ pub fn Server.run(edit self, client: Str, action: Action) -> List<Text> {
     :register(name, x) => @addresses[name] = x
     :unregister(name) => if @addresses.swap_remove(name) is none { return ["ERR missing"] }
     :begin => {
-      if @sessions.has(client) { return ["ERR in_session"] }
+      if edit @sessions.get(client) is some(session) {
+        session.owed.add("-")
+        return ["ERR in_session"]
+      }
+
       @sessions[client] = Session {}
     }
     :abort => if @sessions.swap_remove(client) is none { return ["ERR no_session"] }

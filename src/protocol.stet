@@ -111,6 +111,8 @@ pub fn is_edit(line: [u8]) -> Bool {
 
 pub fn is_border_edit(line: [u8]) -> Bool { command_of(line) is some(:cut | :merge | :bend) }
 
+pub fn is_begin_or_abort(line: [u8]) -> Bool { command_of(line) is some(:begin | :abort) }
+
 // The zone that a DRAW or a DROP names. It's none if there's no valid name, and for a border edit,
 // which isn't of one zone.
 pub fn edited_zone(line: [u8]) -> Name? {
