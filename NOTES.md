@@ -11,7 +11,7 @@
 5. **My draft is private, and commits whole or not at all.** It never undoes what someone else did to a zone after my BEGIN, whether they drew it or dropped it.
 6. **The nearest border really is the nearest,** however close the runner-up is.
 7. **What was confirmed is kept,** even through a crash or a power failure. A server that accepted my data serves it again after a restart with the same settings.
-8. **A commit never goes ahead without an edit of mine that was refused,** unless I've since drawn, dropped or overlooked that zone. Every unknown command in a session owes `-`, since it may be a mistyped edit, and so does a refused CUT, MERGE or BEND. Only OVERLOOK settles that. Overlooking one name, or `-`, settles no other.
+8. **A commit never goes ahead past a refused edit, ABORT or BEGIN, or an unknown command, until I've settled it.** A refused DRAW or DROP is settled once I've drawn, dropped or overlooked that zone. Every unknown command in a session owes `-`, since it may be a mistyped edit, and so does a refused CUT, MERGE, BEND, ABORT or BEGIN. Only OVERLOOK settles that. Overlooking one name, or `-`, settles no other.
 9. **CUT and MERGE keep the ground.** They neither add ground to the draft's map nor take any away, and change only the zones that they name.
 10. **BEND opens no gap.** It changes every zone that has the stretch.
 11. **A CUT, MERGE or BEND happens whole or not at all.**

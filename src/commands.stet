@@ -54,7 +54,8 @@ pub fn Session.answer(edit self, line: [u8]) -> Text {
   claim if fails {
     if @draft is not none and protocol.is_edit(line) {
       @owed.has(protocol.edited_zone(line)) or @owed.has(none)
-    } else if @draft is not none and (protocol.is_unknown(line) or protocol.is_begin_or_abort(line)) {
+    } else if @draft is not none
+        and (protocol.is_unknown(line) or protocol.is_begin_or_abort(line)) {
       @owed.has(none)
     } else {
       identical(@owed, old @owed)
@@ -73,7 +74,13 @@ pub fn Session.answer(edit self, line: [u8]) -> Text {
   }
 
   @run(stoppable(() => protocol.parse(line))) catch e {
-    if @draft is not none and protocol.is_edit(line) { @owed.add(protocol.edited_zone(line)) }
+    if @draft is not none {
+      if protocol.is_edit(line) { @owed.add(protocol.edited_zone(line)) }
+
+      // The client may take this draft to be gone, and commit it with the next.
+      if protocol.is_begin_or_abort(line) { @owed.add(none) }
+    }
+
     fail e
   }
 }

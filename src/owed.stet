@@ -20,7 +20,7 @@ pub spec fn Owed.is_empty(self) -> Bool {
 
 pub fn Owed.new() -> Owed { Owed {} }
 
-// `zone` is none if the edit had no valid name.
+// `zone` is none if the request wasn't an edit of one zone, or had no valid name.
 pub fn Owed.add(edit self, zone: Name?) {
   if zone is some(name) and (@names.size < max_names or @names.has(name)) {
     @names.add(name)

@@ -23,8 +23,8 @@ pub table Slip | line: Str                                   | reason: Str | owe
   bad_cut      | "cut Z half 0 0"                            | "syntax"    | "-"
   bad_merge    | "Merge Z Z"                                 | "syntax"    | "-"
   bad_bend     | "bend 10 0"                                 | "syntax"    | "-"
-  bad_begin    | "begin Z" | "syntax" | "-"
-  bad_abort    | "Abort Z" | "syntax" | "-"
+  bad_begin    | "begin Z"                                   | "syntax"    | "-"
+  bad_abort    | "Abort Z"                                   | "syntax"    | "-"
   bad_lookup   | "SHAPE Z now"                               | "syntax"    | ""
   bad_overlook | "OVERLOOK Z -"                              | "syntax"    | ""
 }

@@ -16,7 +16,7 @@ pub type Refusal =
   | no_session           // The command needs a BEGIN first.
   | in_session           // A session is already open.
   | no_preview           // There has been no PREVIEW since the draft was last edited.
-  | incomplete(Name?)    // An edit of this zone was refused, and hasn't been settled.
+  | incomplete(Name?)    // This zone, or "-", is owed for a request that was refused.
   | stale                // The draft would no longer do what its preview listed.
   | unavailable          // The server is too busy, or is short of memory or disk.
   | limit(Limit)

@@ -103,6 +103,7 @@ def any_request_without_room():
                 if reply == "OK 1":
                     assert editor.read() == "gained a9999 -1000000 9999 - street"
                 editor.expect("BEGIN", "ERR in_session")
+                editor.expect("OVERLOOK -")
                 editor.expect("STATUS", "OK zones 3 addresses 20000")
         editor.expect("COMMIT PREVIEWED")
         editor.expect("STATUS", "OK zones 5 addresses 20000")
