@@ -1,7 +1,7 @@
 // These tests run the real main on a simulated network, disk and clock.
 import random
 import tasks
-import server/scenarios { close, power_loss, set_disk_fault, start, write_bytes }
+import server/scenarios { close, power_loss, set_disk_fault, start, wait, write_bytes }
 import ./plain_server { Action, Slip, Strip }
 
 with scenarios
@@ -748,6 +748,26 @@ test "a draft whose commit was refused isn't committed with the next one in the 
     second = "BEGIN\nDRAW far 30 0 40 0 40 10\nCOMMIT"
     expect send("bo", "{first}\n{second}\nLOCATE 1 5")
       == "OK\nOK\nERR no_preview\nERR in_session\nOK\nERR incomplete -\nOK west"
+  })
+}
+
+// ## Unfinished lines
+
+// Sends some bytes, with no newline of its own, and then nothing for a while. Returns the replies.
+fn send_and_pause(connection: Str, bytes: [u8], pause: Duration) -> Text {
+  reply = write_bytes(connection, bytes, 1s)
+  wait(pause, jumps: 3)
+  reply.bytes().utf8_lossy()
+}
+
+test "a pause within a line keeps the draft" {
+  pause = each(65s, 29m)
+  with_town(() => {
+    expect send("ann", "CUT east strip 14 0 14 10\nMERGE west strip") == "OK\nOK"
+    expect send_and_pause("ann", "\u{1b}[A", pause) == ""
+    expect send("ann", "") == "ERR unknown"
+    expect send_and_pause("ann", "SHAPE west ", pause) == ""
+    expect send("ann", "DRAFT") == "OK 0 0 14 0 14 10 0 10"
   })
 }
 
