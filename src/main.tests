@@ -771,6 +771,65 @@ test "a pause within a line keeps the draft" {
   })
 }
 
+test "requests get the same replies wherever they pause, and however long they take" {
+  requests = "LOCATE 1 5\nBEGIN\nDRAW west {strip(0, 5)}\nHELP\nSHAPE west DRAFT\nABORT\nSTATUS\n"
+  seed = each(0..4)
+  with_town(() => {
+    var rng = random.new(u64(seed)), replies = "", sent = 0
+    while sent < requests.size {
+      piece = requests.bytes[sent..].first_items(1 + rng.below(6))
+      replies.add(send_and_pause("bo", piece, [0s, 61s, 10m, 29m + 50s][rng.below(4)]))
+      sent += piece.size
+    }
+
+    expect replies == "OK west\nOK\nOK\nERR unknown\nOK {strip(0, 5)}\nOK\nOK zones 2 addresses 3\n"
+  })
+}
+
+test "30 minutes without a byte close a connection, and its unfinished line isn't carried out" {
+  client = each("ann", "bo")
+  bytes = each("\n", "UNREGISTER mill")
+  with_town(() => {
+    _ = send_and_pause(client, bytes, 29m + 50s)
+    expect not write_bytes(client, "", 1s).is_closed()
+    wait(10s)
+    reply = write_bytes(client, "", 1s)
+    expect reply.bytes() == "" and reply.is_closed()
+    expect send("cy", "ADDRESS mill") == "OK 17 5 east"
+  })
+}
+
+// The server, with room for just two connections.
+fn crowded_main() -> u8 {
+  store = database.open_in("data") catch _ { return 1 }
+  with saved_state.Store = take store {
+    _ = listener.serve(
+      "127.0.0.1",
+      scenarios.port,
+      listener.Options { ..talk.options, max_connections: 2 },
+      _ => {},
+      connection => talk.handle_connection(edit connection),
+      talk.send_goodbye,
+    )
+  }
+
+  0
+}
+
+test "a client that's slow with a line keeps its place when the server is full" {
+  first = each("BEGIN", "LOCATE 0 0")
+  scenarios.run(crowded_main, () => {
+    for client in ["ann", "bo"] { expect send(client, first).starts_with("OK") }
+    for i, byte in "STATUS".bytes {
+      _ = write_bytes("bo", "\n", 1s)
+      expect send_and_pause("ann", [byte], 20m) == ""
+      expect send("newcomer-{i}", "STATUS") == "ERR unavailable"
+    }
+
+    expect send("ann", "") == "OK zones 0 addresses 0"
+  })
+}
+
 // ## Against a plain server
 
 // With so few zones, addresses and places, the clients keep getting in each other's way.
