@@ -17,6 +17,7 @@
 11. **A CUT, MERGE or BEND happens whole or not at all.**
 12. **An unknown command never costs me my draft or its preview,** and the server never carries out a guess at what was meant.
 13. **After an unknown command outside a session, nothing more from that connection is carried out.**
+14. **An unfinished line is never carried out,** and a pause of under 30 minutes within one never costs me my draft.
 
 ## Other rules
 - A shared border goes to the zone whose name comes first in byte order. A zone includes all of its own border.
@@ -25,6 +26,7 @@
 - A preview's pages describe the moment that it was made. A plain COMMIT doesn't recheck it, and goes ahead if the shapes fit.
 - There's no sign-in, so anyone who can connect may edit.
 - A client has no quota of memory. So idle sessions that hold large previews can get everyone's DRAW, PREVIEW, REGISTER and commits refused as `unavailable`, until they end.
+- When the server has no room for another connection, it may close one that hasn't finished its first line.
 - When memory is full, a REGISTER that only moves addresses can be refused as `unavailable` too.
 - A ring may go either way round, and may repeat a corner straight away or at its end. SHAPE gives outlines counterclockwise and holes clockwise, without the repeats.
 - A hole may touch the outline or another hole at single points, even if that cuts the zone in two. Its rim belongs to the zone.

@@ -8,8 +8,7 @@ import ./protocol
 import ./refusal { Limit, Refusal }
 
 pub const options: listener.Options = listener.Options {
-  idle_timeout: 30m,
-  request_read_timeout: 1m,
+  idle_timeout: 30m,  // within a line too, however long the whole line takes
   shutdown_timeout: 10s,
 
   // Without this, the listener hangs up on HTTP with no reply. A browser's request still gets no
@@ -32,6 +31,10 @@ pub fn handle_connection(edit connection: listener.Connection) {
   loop {
     connection.mark_idle()  // A shutdown doesn't wait for a connection that is between requests.
     line = connection.read_line(Limit.line_bytes.max)
+
+    // Otherwise a full listener could give this client's place away for being slow with a line.
+    connection.evict_when_full = :never
+
     reply = session.answer(line) catch e {
       match e {
         // A client with no session may be speaking another protocol, so its later lines mustn't run
