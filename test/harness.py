@@ -61,6 +61,19 @@ class Client:
         sender.join()
         return replies
 
+    def finish(self, data):
+        """Sends these bytes, closes the sending side, and returns all of the replies."""
+
+        def send():
+            self.socket.sendall(data)
+            self.socket.shutdown(socket.SHUT_WR)
+
+        sender = threading.Thread(target=send)
+        sender.start()
+        replies = self.replies.read().splitlines()
+        sender.join()
+        return replies
+
     def commit(self, edits):
         assert set(self.ask_all(["BEGIN", *edits])) == {"OK"}
         self.expect("COMMIT")
