@@ -22,6 +22,9 @@ pub fn handle_connection(edit connection: listener.Connection) {
     every Session.answer(left, line) failed _ { left.is_open() or not protocol.is_unknown(line) }
   }
 
+  // Only a line that has arrived whole is carried out.
+  claim before Session.answer(_, line) { last listener.Connection.read_line returned line }
+
   // This only hangs up on a client that has no session to lose.
   claim if succeeds {
     any Session.answer(left, _) failed Refusal.unknown { not left.is_open() }
