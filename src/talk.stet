@@ -33,7 +33,10 @@ pub fn handle_connection(edit connection: listener.Connection) {
   var session = Session()
   loop {
     connection.mark_idle()  // A shutdown doesn't wait for a connection that is between requests.
-    line = connection.read_line(Limit.line_bytes.max)
+    line = connection.read_line(Limit.line_bytes.max) catch :closed {
+      refuse_unfinished_line(edit connection)
+      fail listener.EndReason.closed
+    }
 
     // Otherwise a full listener could give this client's place away for being slow with a line.
     connection.evict_when_full = :never
@@ -58,6 +61,21 @@ pub fn handle_connection(edit connection: listener.Connection) {
 
     connection.send("{reply}\n")
   }
+}
+
+// What's left when a client closes its sending side may have been cut short, so it's never run.
+fn refuse_unfinished_line(edit connection: listener.Connection) {
+  rest = connection.buffered()
+  if rest.is_empty() { return }
+
+  // The listener lets a line run one byte over, in case that's a carriage return.
+  if (rest.strip_suffix("\r") else rest).size > Limit.line_bytes.max {
+    fail listener.EndReason.too_long
+  }
+
+  connection.send("{Refusal.syntax.reply()}\n")
+  connection.flush()
+  connection.mark_idle()  // Otherwise the listener would take the reply to be cut short, and reset.
 }
 
 // A write may be stopped after it has been handed to the disk.
