@@ -13,9 +13,9 @@
 7. **What was confirmed is kept,** even through a crash or a power failure. A server that accepted my data serves it again after a restart with the same settings.
 8. **A commit never goes ahead past a refused edit, ABORT or BEGIN, or an unknown command, until I've settled it.** A refused DRAW or DROP is settled once I've drawn, dropped or overlooked that zone. Every unknown command in a session owes `-`, since it may be a mistyped edit, and so does a refused CUT, MERGE, BEND, ABORT or BEGIN. Only OVERLOOK settles that. Overlooking one name, or `-`, settles no other.
 9. **CUT and MERGE keep the ground.** They neither add ground to the draft's map nor take any away, and change only the zones that they name.
-10. **BEND opens no gap.** It changes every zone that has the stretch.
+10. **BEND opens no gap.** It changes every zone that has the stretch. It goes by the draft's map at that moment, so a neighbor that someone commits later isn't bent.
 11. **A CUT, MERGE or BEND happens whole or not at all.**
-12. **An unknown command never costs me my draft or its preview,** and the server never carries out a guess at what was meant.
+12. **An unknown command never costs me my draft or its preview,** and the server never carries out a guess at what was meant. But any line of megabytes can close a connection when memory is full.
 13. **After an unknown command outside a session, nothing more from that connection is carried out.**
 14. **An unfinished line is never carried out,** and a pause of under 30 minutes within one never costs me my draft.
 
