@@ -82,6 +82,7 @@ pub fn State.commit_previewed(edit self, draft: Draft, shown: Preview) {
   }
 
   claim identical(@addresses, old @addresses)
+  claim before Zones.commit(_, committed) { identical(committed, draft) }
 
   // It's stale just if a new preview would differ, and otherwise goes on as a plain commit does.
   claim if (old self).preview(draft) returns latest {
