@@ -1,7 +1,7 @@
 # Notes
 
 ## Open questions
-- **Should a nearly full server accept exactly the same requests after a restart?** Today it serves all of its data. But addresses and long names can take up to a sixth more memory once they're loaded again, so a DRAW, PREVIEW or REGISTER that just fitted before can get `unavailable` after.
+- **Should a nearly full server accept exactly the same requests after a restart?** Today it serves all of its data. But addresses and long names can take up to a sixth more memory once they're loaded again, so a DRAW, PREVIEW or REGISTER that just fitted before can get `unavailable` after. So can a request that needs megabytes to work in, such as committing a drop beside zones of 17,000 corners. A higher `STET_MEMORY` cures both.
 
 ## Rules that must always hold
 1. **One zone for a point.** A point inside a zone belongs to it, and a point on a border that zones share belongs to exactly one of them.
