@@ -185,6 +185,22 @@ test "a shared border belongs to one zone from end to end, after a restart too" 
   })
 }
 
+test "names keep their case, an address may have a zone's, and a batch's last of a name counts" {
+  with_town(() => {
+    expect send("bo", "REGISTER west 1 1 West 2 2 west 15 5") == "OK"
+    expect send("bo", "ADDRESS west\nADDRESS West") == "OK 15 5 east\nOK 2 2 west"
+    expect send("bo", "SHAPE West\nSTATUS") == "ERR missing\nOK zones 2 addresses 5"
+  })
+}
+
+test "names sort in byte order" {
+  with_town(() => {
+    expect send("ann", "DRAW Zed 20 0 30 0 30 10 20 10\nCOMMIT") == "OK\nOK"
+    expect send("ann", "LOCATE 20 5\nNEAREST 19 5") == "OK Zed\nOK Zed 1.000 20 0 20 10"
+    expect send("ann", "ZONES\nZONES f") == "OK 3\nZed\neast\nwest\nOK 1\nwest"
+  })
+}
+
 test "a hole is in no zone until one fills it, but its rim is" {
   with_server(() => {
     commit("DRAW town {strip(0, 10)} HOLE 4 4 6 4 6 6 4 6")
@@ -276,6 +292,16 @@ test "COMMIT PREVIEWED is refused if the commit would differ from the preview, a
     expect send("bo", "REGISTER unaffected 7 7") == "OK"
     commit("DRAW east {strip(10, 30)}")
     expect send("ann", "COMMIT PREVIEWED\nADDRESS new") == "OK\nOK 1 1 -"
+  })
+}
+
+test "addresses aren't part of a draft, so they make its preview stale and outlast an ABORT" {
+  with_town(() => {
+    expect send("ann", "DROP west\nPREVIEW") == "OK\nOK 1 stranded 1 lost 0 gained 0"
+    expect send("ann", "REGISTER depot 3 4\nUNREGISTER bakery") == "OK\nOK"
+    expect send("ann", "PAGE 0 9") == "OK 1\nstranded bakery 1 5 west -"
+    expect send("ann", "COMMIT PREVIEWED\nABORT") == "ERR stale\nOK"
+    expect send("ann", "ADDRESS depot\nADDRESS bakery") == "OK 3 4 west\nERR missing"
   })
 }
 
@@ -578,6 +604,34 @@ test "a bend stops where three zones meet, and may move the map's outer border" 
   })
 }
 
+test "a corner on a straight side stops a bend, until a straight bend tidies it away" {
+  with_town(() => {
+    expect send("ann", "DRAW west 0 0 10 0 10 5 10 10 0 10") == "OK"
+    expect send("ann", "BEND 10 0 12 5 10 10\nBEND 10 0 10 5") == "ERR path\nOK"
+    expect draft_shape("west") == "OK 0 0 10 0 10 10 0 10"
+    expect send("ann", "BEND 10 0 12 5 10 10") == "OK"
+    expect draft_shape("east") == "OK 10 0 20 0 20 10 10 10 12 5"
+    expect send("ann", "COMMIT") == "ERR incomplete -"
+  })
+}
+
+test "a neighbor that's committed after a bend isn't bent" {
+  with_town(() => {
+    expect send("ann", "BEND 0 10 5 8 10 10\nPREVIEW") == "OK\nOK 0 stranded 0 lost 0 gained 0"
+    commit("DRAW north 0 10 10 10 10 20 0 20")
+    expect send("ann", "COMMIT PREVIEWED\nSHAPE north\nLOCATE 5 9")
+      == "OK\nOK 0 10 10 10 10 20 0 20\nOK -"
+  })
+}
+
+test "a bend right round a zone turns it inside out" {
+  with_town(() => {
+    expect send("ann", "DRAW isle 30 0 40 0 40 10 30 10") == "OK"
+    expect send("ann", "BEND 40 0 45 -5 25 -5 25 15 45 15 40 10\nCOMMIT") == "OK\nOK"
+    expect send("ann", "LOCATE 35 5\nLOCATE 27 5") == "OK -\nOK isle"
+  })
+}
+
 test "a bend that doesn't suit one zone changes none, and keeps the preview" {
   with_town(() => {
     expect send("ann", "PREVIEW") == "OK 0 stranded 0 lost 0 gained 0"
@@ -729,6 +783,16 @@ test "OVERLOOK settles just the name that it's given, and keeps the draft and it
     expect send("ann", "overlook a\nCOMMIT") == "OK\nERR incomplete b"
     expect send("ann", "HELP\nOVERLOOK b\nCOMMIT") == "ERR unknown\nOK\nERR incomplete -"
     expect send("ann", "OVERLOOK -\nCOMMIT PREVIEWED\nADDRESS bakery") == "OK\nOK\nOK 1 5 -"
+  })
+}
+
+test "one dash stands for several refusals, and a refused COMMIT or PAGE owes nothing" {
+  with_town(() => {
+    expect send("ann", "DROP west east\nCUT east half 14 0 14 9\nHELP\nBEGIN")
+      == "ERR syntax\nERR path\nERR unknown\nERR in_session"
+    expect send("ann", "OVERLOOK -\nCOMMIT") == "OK\nERR incomplete west"
+    expect send("ann", "DROP west\nCOMMIT now\nPAGE 0 1") == "OK\nERR syntax\nERR no_preview"
+    expect send("ann", "COMMIT\nSTATUS") == "OK\nOK zones 1 addresses 3"
   })
 }
 
