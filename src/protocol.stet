@@ -19,17 +19,23 @@ pub type Request =
   | register(List<Address>)
   | unregister(Name)
   | begin
-  | draw(name: Name, outline: Ring, holes: List<Ring>)
-  | drop(Name)
-  | border_edit(BorderEdit)
+  | in_session(SessionRequest)
+
+// The requests that need an open session.
+pub type SessionRequest =
+  | edit_draft(DraftEdit)
   | draft_shape(Name)
   | overlook
   | overlook_one(Name?)  // none for "-"
   | preview
   | page(offset: Size, count: Size)
-  | commit
-  | commit_previewed
+  | commit(as_previewed: Bool)
   | abort
+
+pub type DraftEdit =
+  | draw(name: Name, outline: Ring, holes: List<Ring>)
+  | drop(Name)
+  | border(BorderEdit)
 
 // The first word of a request.
 type Command =
@@ -65,30 +71,20 @@ pub fn parse(line: [u8]) -> Request {
     :locate => :query(:locate(parse_point(arguments)))
     :nearest => :query(:nearest(parse_point(arguments)))
     :address => :query(:address(only_name(arguments)))
-    :shape => match arguments {
-      [name, word] if word.equals_no_case_ascii("DRAFT") => :draft_shape(parse_name(name))
-      else => :query(:shape(only_name(arguments)))
-    }
+    :shape => parse_shape(arguments)
     :zones => :query(:zones(if arguments.is_empty() { none } else { only_name(arguments) }))
     :status => alone(:query(:status), arguments)
     :begin => alone(:begin, arguments)
-    :draw => parse_draw(arguments)
-    :drop => :drop(only_name(arguments))
-    :cut => :border_edit(parse_cut(arguments))
-    :merge => :border_edit(parse_merge(arguments))
-    :bend => :border_edit(:bend(parse_path(arguments)))
-    :overlook => match arguments {
-      [] => :overlook
-      ["-"] => :overlook_one(none)
-      else => :overlook_one(only_name(arguments))
-    }
-    :preview => alone(:preview, arguments)
-    :page => parse_page(arguments)
-    :commit => match arguments {
-      [word] if word.equals_no_case_ascii("PREVIEWED") => :commit_previewed
-      else => alone(:commit, arguments)
-    }
-    :abort => alone(:abort, arguments)
+    :draw => editing(parse_draw(arguments))
+    :drop => editing(:drop(only_name(arguments)))
+    :cut => editing(:border(parse_cut(arguments)))
+    :merge => editing(:border(parse_merge(arguments)))
+    :bend => editing(:border(:bend(parse_path(arguments))))
+    :overlook => :in_session(parse_overlook(arguments))
+    :preview => alone(:in_session(:preview), arguments)
+    :page => :in_session(parse_page(arguments))
+    :commit => :in_session(parse_commit(arguments))
+    :abort => alone(:in_session(:abort), arguments)
   }
 }
 
@@ -126,6 +122,8 @@ fn alone(take request: Request, arguments: [Str]) -> Request {
   request
 }
 
+fn editing(take draft_edit: DraftEdit) -> Request { :in_session(:edit_draft(draft_edit)) }
+
 fn parse_name(word: Str) -> Name { names.from_word(word) else fail Refusal.syntax }
 
 fn only_name(words: [Str]) -> Name {
@@ -151,7 +149,15 @@ fn parse_addresses(words: [Str]) -> List<Address> {
     .map(entry => Address { name: parse_name(entry[0]), point: parse_point(entry[1..]) })
 }
 
-fn parse_draw(words: [Str]) -> Request {
+fn parse_shape(words: [Str]) -> Request {
+  match words {
+    [name, word] if word.equals_no_case_ascii("DRAFT") =>
+      :in_session(:draft_shape(parse_name(name)))
+    else => :query(:shape(only_name(words)))
+  }
+}
+
+fn parse_draw(words: [Str]) -> DraftEdit {
   name = parse_name(words.first() else fail Refusal.syntax)
   var rings = words[1..]
     .split_where(word => word.equals_no_case_ascii("HOLE"))
@@ -178,9 +184,25 @@ fn parse_merge(words: [Str]) -> BorderEdit {
   :merge(parse_name(zone), parse_name(other))
 }
 
-fn parse_page(words: [Str]) -> Request {
+fn parse_overlook(words: [Str]) -> SessionRequest {
+  match words {
+    [] => :overlook
+    ["-"] => :overlook_one(none)
+    else => :overlook_one(only_name(words))
+  }
+}
+
+fn parse_page(words: [Str]) -> SessionRequest {
   [offset, count] =
     words.map(word => Size.of(parse_int(word)) else fail Refusal.syntax) else fail Refusal.syntax
   Limit.page_size.check(count)
   :page(offset, count)
+}
+
+fn parse_commit(words: [Str]) -> SessionRequest {
+  match words {
+    [] => :commit(as_previewed: false)
+    [word] if word.equals_no_case_ascii("PREVIEWED") => :commit(as_previewed: true)
+    else => fail Refusal.syntax
+  }
 }

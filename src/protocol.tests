@@ -63,15 +63,16 @@ test "a request may be at its limit, but not over it" {
 }
 
 test "a DRAW with no corners has an empty outline" {
-  expect parse("DRAW a") == :draw("a", [], [])
-  expect parse("draw a hole") == :draw("a", [], [[]])
+  expect parse("DRAW a") == editing(:draw("a", [], []))
+  expect parse("draw a hole") == editing(:draw("a", [], [[]]))
 }
 
 test "an edit and its zone are told from a line just as the parser tells them" {
   gap = each(" ", "\t ", "\r", "\u{c}")
   (command, rest) = each(("DRAW", "0 0"), ("dRaW", ""), ("drop", ""), ("SHAPE", ""))
   line = "{gap}{command}{gap}West.1{gap}{rest}"
-  expect is_edit(line) == (parse(line) is :draw("West.1", _, _) | :drop("West.1"))
+  expect is_edit(line)
+    == (parse(line) is :in_session(:edit_draft(:draw("West.1", _, _) | :drop("West.1"))))
   expect edited_zone(line) == "West.1"
 }
 

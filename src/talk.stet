@@ -3,9 +3,10 @@ import error
 import net
 import tasks
 import server/listener
-import ./commands { Session }
+import ./commands
 import ./protocol
 import ./refusal { Limit, Refusal }
+import ./sessions { Session }
 
 pub const options: listener.Options = listener.Options {
   idle_timeout: 30m,  // within a line too, however long the whole line takes
@@ -18,19 +19,19 @@ pub const options: listener.Options = listener.Options {
 
 pub fn handle_connection(edit connection: listener.Connection) {
   // No line is answered after an unknown command outside a session.
-  claim before Session.answer {
-    every Session.answer(left, line) failed _ { left.is_open() or not protocol.is_unknown(line) }
+  claim before commands.answer {
+    every commands.answer(left, line) failed _ { left is not none or not protocol.is_unknown(line) }
   }
 
   // Only a line that has arrived whole is carried out.
-  claim before Session.answer(_, line) { last listener.Connection.read_line returned line }
+  claim before commands.answer(_, line) { last listener.Connection.read_line returned line }
 
   // This only hangs up on a client that has no session to lose.
   claim if succeeds {
-    any Session.answer(left, _) failed Refusal.unknown { not left.is_open() }
+    any commands.answer(left, _) failed Refusal.unknown { left is none }
   }
 
-  var session = Session()
+  var session: Session? = none
   loop {
     connection.mark_idle()  // A shutdown doesn't wait for a connection that is between requests.
     line = connection.read_line(Limit.line_bytes.max) catch :closed {
@@ -41,11 +42,11 @@ pub fn handle_connection(edit connection: listener.Connection) {
     // Otherwise a full listener could give this client's place away for being slow with a line.
     connection.evict_when_full = :never
 
-    reply = session.answer(line) catch e {
+    reply = commands.answer(edit session, line) catch e {
       match e {
         // A client with no session may be speaking another protocol, so its later lines mustn't run
         // as commands.
-        Refusal(:unknown) if not session.is_open() =>
+        Refusal(:unknown) if session is none =>
           return connection.send("{Refusal.unknown.reply()}\n")
         Refusal(refusal) => refusal.reply()
         tasks.StopReport(report) => {
