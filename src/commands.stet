@@ -1,9 +1,8 @@
 // Answers a connection's lines. All that it remembers between them is its session, if it has one.
 // A write gets its reply once it's on disk, and a read sees only what's there.
 import server/saved_state
-import ./names { Name }
-import ./owed { Owed }
-import ./protocol { Request, SessionRequest }
+import ./owed { Debt, Owed }
+import ./protocol { Line, Request, SessionRequest }
 import ./queries
 import ./refusal { Refusal }
 import ./sessions { Session }
@@ -16,61 +15,55 @@ spec fn is_write(request: Request) -> Bool {
 }
 
 // Nothing is owed outside a session.
-spec fn owes(session: Session?, zone: Name?) -> Bool {
-  session is some(open) and open.owed.has(zone)
+spec fn owes(session: Session?, debt: Debt) -> Bool {
+  session is some(open) and open.owed.has(debt)
 }
 
-spec fn settles(request: Request, zone: Name?) -> Bool {
+spec fn settles(request: Request, debt: Debt) -> Bool {
   match request {
-    :in_session(:edit_draft(:draw(name, _, _) | :drop(name))) => zone == name
-    :in_session(:overlook_one(overlooked)) => zone == overlooked
+    :in_session(:edit_draft(:draw(name, _, _) | :drop(name))) => debt == :zone(name)
+    :in_session(:overlook_one(overlooked)) => debt == overlooked
     else => request is :in_session(:overlook | :abort)
   }
 }
 
 // Returns the reply to a line, without its last newline.
-pub fn answer(edit session: Session?, line: [u8]) -> Text {
-  // A refusal keeps the draft, its preview and all that was owed. It only adds to that for an edit,
-  // a BEGIN, an ABORT or an unknown command.
+pub fn answer(edit session: Session?, bytes: [u8]) -> Text {
+  // A refusal keeps the draft, its preview and all that was owed.
   claim if fails {
     identical(session?.draft, (old session)?.draft)
       and identical(session?.preview, (old session)?.preview)
-      and every zone: Name? {
-        if owes(old session, zone) { owes(session, zone) }
+      and every debt: Debt {
+        if owes(old session, debt) { owes(session, debt) }
       }
   }
 
-  claim if fails {
-    if session is not none and protocol.is_edit(line) {
-      owes(session, protocol.edited_zone(line)) or owes(session, none)
-    } else if session is not none
-        and (protocol.is_unknown(line) or protocol.is_begin_or_abort(line)) {
-      owes(session, none)
-    } else {
-      identical(session, old session)
+  // It only adds to that for an edit, a BEGIN, an ABORT or an unknown command.
+  claim if fails and session is not none {
+    match protocol.classify(bytes) {
+      :command(:draw | :drop, arguments) => owes(session, :dash)
+        or (protocol.first_name(arguments) is some(name) and owes(session, :zone(name)))
+      :command(:cut | :merge | :bend | :begin | :abort, _) | :unknown => owes(session, :dash)
+      else => identical(session, old session)
     }
   }
-
-  claim if fails and session is not none and protocol.is_border_edit(line) { owes(session, none) }
 
   // An unknown command is always refused, and nothing is run in its place.
-  claim if protocol.is_unknown(line) { fails Refusal.unknown and run never called }
+  claim if protocol.classify(bytes) is :unknown { fails Refusal.unknown and run never called }
 
-  // This comes before parsing, which a shortage of memory could stop with another refusal.
-  if protocol.is_unknown(line) {
-    if edit session is some(open) { open.owed.add(none) }  // It may be a mistyped edit.
-    fail Refusal.unknown
-  }
-
-  run(edit session, stoppable(() => protocol.parse(line))) catch e {
-    if edit session is some(open) {
-      if protocol.is_edit(line) { open.owed.add(protocol.edited_zone(line)) }
-
-      // The client may take this draft to be gone, and commit it with the next.
-      if protocol.is_begin_or_abort(line) { open.owed.add(none) }
-    }
-
+  line = protocol.classify(bytes)
+  run(edit session, request_in(line)) catch e {
+    if edit session is some(open) and owed.for_refusing(line) is some(debt) { open.owed.add(debt) }
     fail e
+  }
+}
+
+// Only parsing needs memory, so a shortage never turns an unknown command into another refusal.
+fn request_in(line: Line) -> Request {
+  match line {
+    :blank => fail Refusal.syntax
+    :unknown => fail Refusal.unknown
+    :command(command, arguments) => stoppable(() => protocol.parse(command, arguments))
   }
 }
 
@@ -102,8 +95,8 @@ fn run(edit session: Session?, request: Request) -> Text {
   // Nothing is committed while an edit is owed, and it's owed until a request settles it.
   claim before Zones.commit { old session is some(open) and open.owed.is_empty() }
   claim if succeeds {
-    every zone: Name? {
-      owes(session, zone) == (owes(old session, zone) and not settles(request, zone))
+    every debt: Debt {
+      owes(session, debt) == (owes(old session, debt) and not settles(request, debt))
     }
   }
 
@@ -129,7 +122,7 @@ fn run_in_session(edit session: Session?, request: SessionRequest) -> Text {
     :edit_draft(draft_edit) => open.edit_draft(draft_edit)
     :draft_shape(name) => return open.show_shape(name)
     :overlook => open.owed = Owed()
-    :overlook_one(zone) => open.owed.settle(zone)
+    :overlook_one(debt) => open.owed.settle(debt)
     :preview => return open.make_preview()
     :page(offset, count) => return open.show_page(offset, count)
     :commit(as_previewed) => {

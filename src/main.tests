@@ -732,7 +732,8 @@ test "half of a redraw isn't committed when the other half's command is mistyped
 
 test "a blank line neither closes a connection nor owes anything" {
   with_server(() => {
-    expect send("ann", "\nBEGIN\n \t\nCOMMIT") == "ERR syntax\nOK\nERR syntax\nOK"
+    blank = each("", " \t", " \t\r\u{c}")
+    expect send("ann", "{blank}\nBEGIN\n{blank}\nCOMMIT") == "ERR syntax\nOK\nERR syntax\nOK"
   })
 }
 

@@ -3,6 +3,7 @@ import ./addresses { Address }
 import ./border_edits { BorderEdit }
 import ./grid { Coordinate, Point }
 import ./names { Name }
+import ./owed { Debt }
 import ./refusal { Limit, Refusal }
 import ./shapes { Ring }
 
@@ -26,7 +27,7 @@ pub type SessionRequest =
   | edit_draft(DraftEdit)
   | draft_shape(Name)
   | overlook
-  | overlook_one(Name?)  // none for "-"
+  | overlook_one(Debt)
   | preview
   | page(offset: Size, count: Size)
   | commit(as_previewed: Bool)
@@ -38,7 +39,7 @@ pub type DraftEdit =
   | border(BorderEdit)
 
 // The first word of a request.
-type Command =
+pub type Command =
   | register
   | unregister
   | locate
@@ -59,62 +60,46 @@ type Command =
   | commit
   | abort
 
-pub fn parse(line: [u8]) -> Request {
-  text = line.utf8_lossy()
-  words = text.words().list()
-  if words.is_empty() { fail Refusal.syntax }
-  command = command_of(line) else fail Refusal.unknown
-  arguments = words[1..]
-  match command {
-    :register => :register(parse_addresses(arguments))
-    :unregister => :unregister(only_name(arguments))
-    :locate => :query(:locate(parse_point(arguments)))
-    :nearest => :query(:nearest(parse_point(arguments)))
-    :address => :query(:address(only_name(arguments)))
-    :shape => parse_shape(arguments)
-    :zones => :query(:zones(if arguments.is_empty() { none } else { only_name(arguments) }))
-    :status => alone(:query(:status), arguments)
-    :begin => alone(:begin, arguments)
-    :draw => editing(parse_draw(arguments))
-    :drop => editing(:drop(only_name(arguments)))
-    :cut => editing(:border(parse_cut(arguments)))
-    :merge => editing(:border(parse_merge(arguments)))
-    :bend => editing(:border(:bend(parse_path(arguments))))
-    :overlook => :in_session(parse_overlook(arguments))
-    :preview => alone(:in_session(:preview), arguments)
-    :page => :in_session(parse_page(arguments))
-    :commit => :in_session(parse_commit(arguments))
-    :abort => alone(:in_session(:abort), arguments)
-  }
+// A line, as far as its first word tells.
+pub type Line = blank | unknown | command(Command, arguments: [u8])
+
+// This copies nothing, so it works even if there isn't the memory to parse the line.
+pub fn classify(bytes: [u8]) -> Line {
+  word = bytes.words().first() else return :blank
+  command = Command.all.first_where(it => word.equals_no_case_ascii(it.name)) else return :unknown
+  :command(command, arguments: bytes.trim_start()[word.size..])
 }
 
-// This and the questions below copy no more than a name, so they work even if there isn't the
-// memory to parse the line.
-fn command_of(line: [u8]) -> Command? {
-  word = try line.words().first()
-  Command.all.first_where(command => word.equals_no_case_ascii(command.name))
-}
-
-// Whether a line has a first word, and it's no command.
-pub fn is_unknown(line: [u8]) -> Bool {
-  command_of(line) is none and line.words().first() is not none
-}
-
-// Whether a line is an edit of the draft, whatever its arguments.
-pub fn is_edit(line: [u8]) -> Bool {
-  command_of(line) is some(:draw | :drop) or is_border_edit(line)
-}
-
-pub fn is_border_edit(line: [u8]) -> Bool { command_of(line) is some(:cut | :merge | :bend) }
-
-pub fn is_begin_or_abort(line: [u8]) -> Bool { command_of(line) is some(:begin | :abort) }
-
-// The zone that a DRAW or a DROP names. It's none if there's no valid name, and for a border edit,
-// which isn't of one zone.
-pub fn edited_zone(line: [u8]) -> Name? {
-  if is_border_edit(line) { return none }
-  word = try line.words().get(1)
+// The first argument, if it's a name, whatever follows it. Only the name is copied.
+pub fn first_name(arguments: [u8]) -> Name? {
+  word = try arguments.words().first()
   names.from_word(try word.utf8())
+}
+
+pub fn parse(command: Command, arguments: [u8]) -> Request {
+  text = arguments.utf8_lossy()
+  words = text.words().list()
+  match command {
+    :register => :register(parse_addresses(words))
+    :unregister => :unregister(only_name(words))
+    :locate => :query(:locate(parse_point(words)))
+    :nearest => :query(:nearest(parse_point(words)))
+    :address => :query(:address(only_name(words)))
+    :shape => parse_shape(words)
+    :zones => :query(:zones(if words.is_empty() { none } else { only_name(words) }))
+    :status => alone(:query(:status), words)
+    :begin => alone(:begin, words)
+    :draw => editing(parse_draw(words))
+    :drop => editing(:drop(only_name(words)))
+    :cut => editing(:border(parse_cut(words)))
+    :merge => editing(:border(parse_merge(words)))
+    :bend => editing(:border(:bend(parse_path(words))))
+    :overlook => :in_session(parse_overlook(words))
+    :preview => alone(:in_session(:preview), words)
+    :page => :in_session(parse_page(words))
+    :commit => :in_session(parse_commit(words))
+    :abort => alone(:in_session(:abort), words)
+  }
 }
 
 fn alone(take request: Request, arguments: [Str]) -> Request {
@@ -187,8 +172,8 @@ fn parse_merge(words: [Str]) -> BorderEdit {
 fn parse_overlook(words: [Str]) -> SessionRequest {
   match words {
     [] => :overlook
-    ["-"] => :overlook_one(none)
-    else => :overlook_one(only_name(words))
+    ["-"] => :overlook_one(:dash)
+    else => :overlook_one(:zone(only_name(words)))
   }
 }
 

@@ -1,11 +1,23 @@
-fn verdict(line: Str) -> Text {
-  _ = parse(line) catch refusal { return refusal.reply() }
+fn parse_line(bytes: [u8]) -> Request {
+  :command(command, arguments) = classify(bytes) else panic("the line has no command")
+  parse(command, arguments)
+}
+
+// What's refused in a line, or "blank" or "unknown" if it has no command to parse.
+fn verdict(bytes: [u8]) -> Text {
+  match classify(bytes) {
+    :blank => return "blank"
+    :unknown => return "unknown"
+    :command(command, arguments) => _ = parse(command, arguments) catch refusal {
+      return refusal.reply()
+    }
+  }
+
   "OK"
 }
 
 test "a missing, extra or malformed argument is refused" {
   line = each(
-    "",
     "LOCATE 1",
     "LOCATE 1 2 3",
     "NEAREST -1000000001 0",
@@ -40,17 +52,17 @@ test "a missing, extra or malformed argument is refused" {
 }
 
 test "a name that isn't UTF-8 is a bad argument, and not another protocol" {
-  expect parse(concat(["ADDRESS a", [u8(0xff)]])) fails :syntax
+  expect verdict(concat(["ADDRESS a", [u8(0xff)]])) == "ERR syntax"
 }
 
 test "a command is unknown unless it's the whole of the first word" {
   line = each("PREVEIW", " DROPwest", "DRA west", "\u{1b}[ADROP west", "STATUS\u{0}", "ſTATUS")
-  expect is_unknown(line) and verdict(line) == "ERR unknown"
+  expect verdict(line) == "unknown"
 }
 
 test "a blank line or a bad argument isn't an unknown command" {
-  line = each("", " \t\r\u{c}", "\tsTaTuS now")
-  expect not is_unknown(line) and verdict(line) == "ERR syntax"
+  expect verdict(each("", " \t\r\u{c}")) == "blank"
+  expect verdict("\tsTaTuS now") == "ERR syntax"
 }
 
 test "a request may be at its limit, but not over it" {
@@ -63,23 +75,17 @@ test "a request may be at its limit, but not over it" {
 }
 
 test "a DRAW with no corners has an empty outline" {
-  expect parse("DRAW a") == editing(:draw("a", [], []))
-  expect parse("draw a hole") == editing(:draw("a", [], [[]]))
+  expect parse_line("DRAW a") == editing(:draw("a", [], []))
+  expect parse_line("draw a hole") == editing(:draw("a", [], [[]]))
 }
 
 test "an edit and its zone are told from a line just as the parser tells them" {
   gap = each(" ", "\t ", "\r", "\u{c}")
   (command, rest) = each(("DRAW", "0 0"), ("dRaW", ""), ("drop", ""), ("SHAPE", ""))
   line = "{gap}{command}{gap}West.1{gap}{rest}"
-  expect is_edit(line)
-    == (parse(line) is :in_session(:edit_draft(:draw("West.1", _, _) | :drop("West.1"))))
-  expect edited_zone(line) == "West.1"
-}
-
-test "an edit with no valid name is still an edit" {
-  word: List<u8> = each([], ['-'], ['a', 0xff], List.filled(65, 'a'))
-  line = concat(["{each("DRAW", "DROP")} ", word])
-  expect is_edit(line) and edited_zone(line) is none
+  is_edit = parse_line(line) is :in_session(:edit_draft(:draw("West.1", _, _) | :drop("West.1")))
+  expect owed.for_refusing(classify(line)) == if is_edit { some(Debt.zone("West.1")) } else { none }
+  expect classify(line) is :command(_, arguments) and first_name(arguments) == "West.1"
 }
 
 type Word =
@@ -99,5 +105,5 @@ test "no line panics" (words: List<(Word, Int?)>, tail: List<u8>) {
   line =
     words.map(((word, number)) => if number is some(n) { "{n}" } else { "{word.name}" }).join(" ")
   _ = verdict(line)
-  _ = parse(concat([line, tail])) catch _ {}
+  _ = verdict(concat([line, tail]))
 }

@@ -1,4 +1,5 @@
 import ./names { Name }
+import ./owed { Debt }
 
 // Why a request was refused. A refused request changes neither the map nor a draft.
 pub type Refusal =
@@ -16,7 +17,7 @@ pub type Refusal =
   | no_session           // The command needs a BEGIN first.
   | in_session           // A session is already open.
   | no_preview           // There has been no PREVIEW since the draft was last edited.
-  | incomplete(Name?)    // This zone, or "-", is owed for a request that was refused.
+  | incomplete(Debt)     // This zone, or "-", is owed for a request that was refused.
   | stale                // The draft would no longer do what its preview listed.
   | unavailable          // The server is too busy, or is short of memory or disk.
   | limit(Limit)
@@ -54,7 +55,7 @@ pub fn Refusal.reply(self) -> Text {
     :no_session => "ERR no_session"
     :in_session => "ERR in_session"
     :no_preview => "ERR no_preview"
-    :incomplete(zone) => "ERR incomplete {names.or_dash(zone)}"
+    :incomplete(debt) => "ERR incomplete {debt}"
     :stale => "ERR stale"
     :unavailable => "ERR unavailable"
     :limit(limit) => "ERR limit {limit.name} {limit.max}"

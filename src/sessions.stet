@@ -36,12 +36,12 @@ fn Session.draw(edit self, name: Name, outline: Ring, holes: [Ring]) {
   check_memory()
   shape = compute(() => Frozen.of(Shape(outline, holes)))
   @draft.draw(name, shape, is_on_map: database.state().zones.has(name))
-  @owed.settle(name)
+  @owed.settle(:zone(name))
 }
 
 fn Session.drop(edit self, name: Name) {
   @draft.drop(name, is_on_map: database.state().zones.has(name))
-  @owed.settle(name)
+  @owed.settle(:zone(name))
 }
 
 fn Session.edit_borders(edit self, border_edit: BorderEdit) {

@@ -20,7 +20,9 @@ pub const options: listener.Options = listener.Options {
 pub fn handle_connection(edit connection: listener.Connection) {
   // No line is answered after an unknown command outside a session.
   claim before commands.answer {
-    every commands.answer(left, line) failed _ { left is not none or not protocol.is_unknown(line) }
+    every commands.answer(left, line) failed _ {
+      left is not none or protocol.classify(line) is not :unknown
+    }
   }
 
   // Only a line that has arrived whole is carried out.
