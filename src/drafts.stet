@@ -13,13 +13,20 @@ pub data Edit {
   did_exist: Bool,        // whether the zone was on the map when the session first edited it
 }
 
+// What a request makes of a zone. The shape is none if it drops the zone.
+pub data Redraw { name: Name, shape: Frozen<Shape>?, is_on_map: Bool }
+
+// What a draft's edits count for against its quotas.
+data Usage { zones: Int = 0, corners: Int = 0 }
+
 pub type Draft {
   pub readonly base: Revision,  // the map's revision when the session began
   pub readonly edits: Map<Name, Edit> = Map(),
-  corners: Int = 0,
+  usage: Usage = Usage {},
 }
-  claim @corners == @edits.values().sum(zone_edit => zone_edit.exact_corners())
-  claim @corners <= Limit.draft_corners.max and @edits.size <= Limit.draft_zones.max
+  claim @usage.corners == @edits.values().sum(zone_edit => zone_edit.exact_corners())
+  claim @usage.zones == @edits.size
+  claim @usage.corners <= Limit.draft_corners.max and @edits.size <= Limit.draft_zones.max
 
 spec fn Edit.exact_corners(self) -> Int {
   claim result >= 0
@@ -51,7 +58,7 @@ pub fn Draft.draw(edit self, name: Name, take shape: Frozen<Shape>, is_on_map: B
       and drawn.did_exist == ((old @edits).get(name)?.did_exist else is_on_map)
   }
 
-  @set(name, Edit { shape, did_exist: @edits.get(name)?.did_exist else is_on_map })
+  @apply(Redraw { name, shape, is_on_map })
 }
 
 pub fn Draft.drop(edit self, name: Name, is_on_map: Bool) {
@@ -67,20 +74,19 @@ pub fn Draft.drop(edit self, name: Name, is_on_map: Bool) {
     }
   }
 
-  match @edits.get(name) {
-    none if is_on_map => @set(name, Edit { shape: none, did_exist: true })
-    some(Edit { shape: some(_), did_exist: true }) =>
-      @set(name, Edit { shape: none, did_exist: true })
-    some(Edit { shape: some(shape), did_exist: false }) => {
-      @corners -= shape.corners()
-      @edits.swap_remove(name)
-    }
-    else => fail Refusal.missing
-  }
+  is_there = @edits.get(name).map(zone_edit => zone_edit.shape is not none) else is_on_map
+  if not is_there { fail Refusal.missing }
+  @apply(Redraw { name, shape: none, is_on_map })
 }
 
-// What a request makes of a zone. The shape is none if it drops the zone.
-pub data Redraw { name: Name, shape: Frozen<Shape>?, is_on_map: Bool }
+// This works in place, so it's as quick in a full draft as in an empty one.
+fn Draft.apply(edit self, take redraw: Redraw) {
+  new_edit = @outcome(redraw)
+  usage = @usage.replacing(@edits.get(redraw.name), new_edit)
+  usage.check_quotas()
+  put(edit @edits, take redraw.name, new_edit)
+  @usage = usage
+}
 
 // What `draw` or `drop` would leave in the draft.
 pub spec fn Draft.edit_for(self, redraw: Redraw) -> Edit? {
@@ -105,8 +111,10 @@ pub fn Draft.after(self, redraws: [Redraw]) -> Draft {
     }
   }
 
-  var edits = copy @edits
+  var edits = copy @edits, usage = @usage
   for at, redraw in redraws {
+    invariant usage.corners == edits.values().sum(zone_edit => zone_edit.exact_corners())
+    invariant usage.zones == edits.size
     invariant every name: Name {
       edits.get(name) == @edits.get(name) or any done in redraws[..at] { done.name == name }
     }
@@ -117,31 +125,46 @@ pub fn Draft.after(self, redraws: [Redraw]) -> Draft {
       }
     }
 
-    did_exist = @edits.get(redraw.name)?.did_exist else redraw.is_on_map
-    if redraw.shape is none and not did_exist {
-      edits.swap_remove(redraw.name)
-    } else {
-      edits[redraw.name] = Edit { shape: redraw.shape, did_exist }
-    }
+    new_edit = @outcome(redraw)
+    usage = usage.replacing(edits.get(redraw.name), new_edit)
+    put(edit edits, redraw.name, new_edit)
   }
 
-  corners = edits.values().sum(zone_edit => zone_edit.corners())
-  Limit.draft_corners.check(corners)
-  Limit.draft_zones.check(edits.size)
-  Draft { base: @base, edits, corners }
+  usage.check_quotas()
+  Draft { base: @base, edits, usage }
 }
 
-fn Draft.set(edit self, name: Name, take new_edit: Edit) {
-  corners = @corners - (@edits.get(name)?.corners() else 0) + new_edit.corners()
-  Limit.draft_corners.check(corners)
-  if not @edits.has(name) { Limit.draft_zones.check(@edits.size + 1) }
-  @corners = corners
-  @edits[name] = new_edit
+// The edit that a redraw leaves. To drop a zone that the draft added takes that back, and leaves
+// none.
+fn Draft.outcome(self, redraw: Redraw) -> Edit? {
+  did_exist = @edits.get(redraw.name)?.did_exist else redraw.is_on_map
+  if redraw.shape is none and not did_exist { return none }
+  Edit { shape: redraw.shape, did_exist }
 }
 
-fn Edit.corners(self) -> Int { @shape?.corners() else 0 }
+fn put(edit edits: Map<Name, Edit>, take name: Name, take new_edit: Edit?) {
+  if take new_edit is some(kept) { edits[name] = kept } else { edits.swap_remove(name) }
+}
 
-pub fn Draft.only_drops(self) -> Bool { @corners == 0 }
+fn Usage.of(zone_edit: Edit?) -> Usage {
+  Edit { shape, .. } = zone_edit else return Usage {}
+  Usage { zones: 1, corners: shape?.corners() else 0 }
+}
+
+fn Usage.replacing(self, old_edit: Edit?, new_edit: Edit?) -> Usage {
+  (freed, taken) = (Usage.of(old_edit), Usage.of(new_edit))
+  Usage {
+    zones: @zones - freed.zones + taken.zones,
+    corners: @corners - freed.corners + taken.corners,
+  }
+}
+
+fn Usage.check_quotas(self) {
+  Limit.draft_corners.check(@corners)
+  Limit.draft_zones.check(@zones)
+}
+
+pub fn Draft.only_drops(self) -> Bool { @usage.corners == 0 }
 
 pub fn Draft.dropped(self) -> List<Name> {
   claim every name: Name {
