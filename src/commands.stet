@@ -106,8 +106,8 @@ fn run(edit session: Session?, request: Request) -> Text {
 
   match request {
     :query(query) => return stoppable(() => queries.run(database.state(), query))
-    :register(batch) => change(only_removes: false, state => state.addresses.register(batch))
-    :unregister(name) => change(only_removes: true, state => state.addresses.unregister(name))
+    :register(batch) => change(:register(batch))
+    :unregister(name) => change(:unregister(name))
     :begin if session is none => session = Session.begin()
     :begin => fail Refusal.in_session
     :in_session(inner) => return run_in_session(edit session, inner)

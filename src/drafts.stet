@@ -164,7 +164,7 @@ fn Usage.check_quotas(self) {
   Limit.draft_zones.check(@zones)
 }
 
-pub fn Draft.only_drops(self) -> Bool { @usage.corners == 0 }
+pub fn Draft.draws_any(self) -> Bool { @edits.any((_, zone_edit) => zone_edit.shape is not none) }
 
 pub fn Draft.dropped(self) -> List<Name> {
   claim every name: Name {

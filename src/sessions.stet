@@ -1,8 +1,8 @@
 // What a client has between its BEGIN and its COMMIT or ABORT.
 import cores
-import server/config
 import ./border_edits { BorderEdit }
 import ./drafts { Draft }
+import ./memory
 import ./names { Name }
 import ./owed { Owed }
 import ./previews { Kind, Move, Preview }
@@ -33,7 +33,7 @@ pub fn Session.edit_draft(edit self, draft_edit: DraftEdit) {
 }
 
 fn Session.draw(edit self, name: Name, outline: Ring, holes: [Ring]) {
-  check_memory()
+  memory.check_room_for_session()
   shape = compute(() => Frozen.of(Shape(outline, holes)))
   @draft.draw(name, shape, is_on_map: database.state().zones.has(name))
   @owed.settle(:zone(name))
@@ -47,7 +47,7 @@ fn Session.drop(edit self, name: Name) {
 fn Session.edit_borders(edit self, border_edit: BorderEdit) {
   latest = database.state()
   edited = compute(() => border_edit.apply(latest.zones, @draft))
-  check_memory()
+  memory.check_room_for_session()
   @draft = edited
 }
 
@@ -57,7 +57,7 @@ pub fn Session.show_shape(self, name: Name) -> Text {
 }
 
 pub fn Session.make_preview(edit self) -> Text {
-  check_memory()
+  memory.check_room_for_session()
   latest = database.state()
   preview = compute(() => Frozen.of(latest.preview(@draft)))
   @preview = preview
@@ -74,10 +74,7 @@ pub fn Session.show_page(self, offset: Size, count: Size) -> Text {
 pub fn Session.commit(self, as_previewed: Bool) {
   shown = if as_previewed { some(@last_preview()) } else { none }
   @owed.check_none()
-  change(@draft.only_drops(), state => match shown {
-    some(preview) => state.commit_previewed(@draft, preview)
-    none => state.zones.commit(@draft)
-  })
+  change(:commit(@draft, shown))
 }
 
 fn Session.last_preview(self) -> Frozen<Preview> { @preview else fail Refusal.no_preview }
@@ -85,11 +82,6 @@ fn Session.last_preview(self) -> Frozen<Preview> { @preview else fail Refusal.no
 fn describe(move: Move) -> Text {
   zones = "{names.or_dash(move.from)} {names.or_dash(move.to)}"
   "{move.kind().name} {move.address.name} {move.address.point} {zones}"
-}
-
-// Drafts and previews are kept outside the store, which only watches its own growth.
-fn check_memory() {
-  if not config.has_memory_for_growth() { fail Refusal.unavailable }
 }
 
 // Does long work without holding up the other connections.

@@ -12,6 +12,7 @@ import ./names { Name }
 import ./previews { Preview }
 import ./refusal { Refusal }
 import ./work { stoppable }
+import ./writes { Write }
 import ./zones { Plan, Zones }
 
 pub type State { pub addresses: Addresses = Addresses.new(), pub zones: Zones = Zones.new() }
@@ -97,16 +98,22 @@ pub const database = saved_state.Database<State>.new()
 
 fn State.rows(self) -> Int { @addresses.size() + @zones.size() }
 
-// Runs `apply` on a copy of the latest State, and waits until its edits are on disk. If it fails,
-// they're discarded. Changes run one at a time. Unless it only removes data, it's refused if a
-// restart might not have the memory for it.
-pub fn change(only_removes: Bool, apply: pure fn(edit State) fails Refusal uses nothing) {
-  // A change can't measure memory, so it counts rows, with those of any change that goes before it.
-  max_rows = memory.room_for_rows().map(room => database.state().rows() + room)
+// If this fails, discard the change.
+fn State.apply(edit self, write: Write) {
+  match write {
+    :register(batch) => @addresses.register(batch)
+    :unregister(name) => @addresses.unregister(name)
+    :commit(draft, none) => @zones.commit(draft)
+    :commit(draft, some(shown)) => @commit_previewed(draft, shown)
+  }
+}
+
+// Makes the write on a copy of the latest State, and waits until that's on disk. If it's refused,
+// the copy is discarded. Changes run one at a time.
+pub fn change(write: Write) {
+  room = memory.room_for(write, database.state().rows())
   stoppable(() => database.change(rules.no_caller(), (state, _) => {
-    apply(edit state)
-    if not only_removes and max_rows is some(most) and state.rows() > most {
-      fail Refusal.unavailable
-    }
+    state.apply(write)
+    room.check(state.rows())
   }))
 }
