@@ -111,6 +111,15 @@ fn State.apply(edit self, write: Write) {
 // Makes the write on a copy of the latest State, and waits until that's on disk. If it's refused,
 // the copy is discarded. Changes run one at a time.
 pub fn change(write: Write) {
+  // Only a commit changes the map, and with its own draft and preview.
+  claim before Zones.commit(_, committed) {
+    write is :commit(draft, _) and identical(committed, draft)
+  }
+
+  claim before State.commit_previewed(_, _, checked) {
+    write is :commit(_, some(shown)) and shown == checked
+  }
+
   room = memory.room_for(write, database.state().rows())
   stoppable(() => database.change(rules.no_caller(), (state, _) => {
     state.apply(write)
