@@ -3,17 +3,14 @@ import random
 import tasks
 import server/scenarios { close, power_loss, set_disk_fault, start, wait, write_bytes }
 import ./plain_server { Action, Slip, Strip }
+import ./scenes/helpers {
+  begin, commit, draft_shape, draw_west_and_east, send, strip, with_session, with_town,
+}
 
 with scenarios
 
-fn with_server(scenario: fn()) {
+pub fn with_server(scenario: fn()) {
   scenarios.run(main, settings: ["--listen", "127.0.0.1:8090"], scenario)
-}
-
-// Sends requests on the named connection, which stays open. Returns the replies, or "" if none
-// came.
-fn send(connection: Str, requests: Str) -> Text {
-  write_bytes(connection, "{requests}\n", 10s).bytes().utf8_lossy().trim_end()
 }
 
 test "addresses are registered, moved and removed, and survive a power failure" {
@@ -53,24 +50,6 @@ test "a write that can't be saved isn't seen" {
 }
 
 // ## Sessions
-
-// The corners of a rectangle from y = 0 to 10.
-fn strip(left: Int, right: Int) -> Text { "{left} 0 {right} 0 {right} 10 {left} 10" }
-
-// Makes the edits, one on each line, in a session that's left open.
-fn begin(connection: Str, edits: Str) {
-  replies = send(connection, "BEGIN\n{edits}").lines().map(line => "{line}")
-  expect replies == List.filled(edits.lines().size + 1, "OK")
-}
-
-fn commit(edits: Str) {
-  begin("owner", edits)
-  expect send("owner", "COMMIT") == "OK"
-}
-
-fn draw_west_and_east() {
-  commit("DRAW west {strip(0, 10)}\nDRAW east {strip(10, 20)}")
-}
 
 test "a draft is private until it's committed, and is gone after an abort or a disconnection" {
   with_server(() => {
@@ -194,7 +173,7 @@ test "names keep their case, an address may have a zone's, and a batch's last of
 }
 
 test "names sort in byte order" {
-  with_town(() => {
+  with_session(() => {
     expect send("ann", "DRAW Zed 20 0 30 0 30 10 20 10\nCOMMIT") == "OK\nOK"
     expect send("ann", "LOCATE 20 5\nNEAREST 19 5") == "OK Zed\nOK Zed 1.000 20 0 20 10"
     expect send("ann", "ZONES\nZONES f") == "OK 3\nZed\neast\nwest\nOK 1\nwest"
@@ -296,7 +275,7 @@ test "COMMIT PREVIEWED is refused if the commit would differ from the preview, a
 }
 
 test "addresses aren't part of a draft, so they make its preview stale and outlast an ABORT" {
-  with_town(() => {
+  with_session(() => {
     expect send("ann", "DROP west\nPREVIEW") == "OK\nOK 1 stranded 1 lost 0 gained 0"
     expect send("ann", "REGISTER depot 3 4\nUNREGISTER bakery") == "OK\nOK"
     expect send("ann", "PAGE 0 9") == "OK 1\nstranded bakery 1 5 west -"
@@ -321,15 +300,9 @@ test "an address that's registered during a previewed commit either stops it or 
 
 // ## Refused edits
 
-// The map that the tests below start from.
-fn draw_the_village() {
-  draw_west_and_east()
-  expect send("owner", "REGISTER bakery 1 5 school 8 5 mill 17 5") == "OK"
-}
-
 test "half of a redraw isn't committed, even if the client doesn't wait for the replies" {
-  with_server(() => {
-    draw_the_village()
+  with_town(() => {
+    expect send("owner", "REGISTER school 8 5") == "OK"
     expect send("ann", "BEGIN\nDRAW west {strip(0, 6)}\nDRAW east 6 0 20 10 20 0 6 10\nCOMMIT")
       == "OK\nOK\nERR crossing\nERR incomplete east"
     expect send("ann", "ADDRESS school") == "OK 8 5 west"
@@ -338,8 +311,8 @@ test "half of a redraw isn't committed, even if the client doesn't wait for the 
 }
 
 test "OVERLOOK lets a commit go ahead, and keeps the draft and its preview" {
-  with_server(() => {
-    draw_the_village()
+  with_town(() => {
+    expect send("owner", "REGISTER school 8 5") == "OK"
     begin("ann", "DROP west")
     expect send("ann", "PREVIEW") == "OK 2 stranded 2 lost 0 gained 0"
     expect send("ann", "DRAW east 0 0 20 0 20 x") == "ERR syntax"
@@ -349,8 +322,7 @@ test "OVERLOOK lets a commit go ahead, and keeps the draft and its preview" {
 }
 
 test "each refused edit is owed until it's settled, or the session ends" {
-  with_server(() => {
-    draw_the_village()
+  with_town(() => {
     expect send("ann", "BEGIN\nDROP wset\nDRAW north 0 10 5 15\nCOMMIT")
       == "OK\nERR missing\nERR short\nERR incomplete north"
     expect send("ann", "DRAW north 0 10 10 10 5 15\nCOMMIT") == "OK\nERR incomplete wset"
@@ -360,8 +332,7 @@ test "each refused edit is owed until it's settled, or the session ends" {
 }
 
 test "nothing is owed for an edit outside a session, or for another kind of request" {
-  with_server(() => {
-    draw_the_village()
+  with_town(() => {
     expect send("ann", "DRAW west 0 0 1 1\nOVERLOOK") == "ERR no_session\nERR no_session"
     expect send("ann", "BEGIN\nLOCATE 1\nUNREGISTER nobody") == "OK\nERR syntax\nERR missing"
     expect send("ann", "DROP east\nCOMMIT\nSTATUS") == "OK\nOK\nOK zones 1 addresses 3"
@@ -369,8 +340,7 @@ test "nothing is owed for an edit outside a session, or for another kind of requ
 }
 
 test "what's owed is reported after a missing preview, and before an overlap" {
-  with_server(() => {
-    draw_the_village()
+  with_town(() => {
     begin("ann", "DRAW west {strip(0, 12)}")
     expect send("ann", "DRAW west 0 0 1 1\nPREVIEW") == "ERR short\nERR overlap east west"
     expect send("ann", "COMMIT PREVIEWED\nCOMMIT") == "ERR no_preview\nERR incomplete west"
@@ -381,8 +351,7 @@ test "what's owed is reported after a missing preview, and before an overlap" {
 // ## Dropped zones
 
 test "a zone that someone dropped after BEGIN isn't brought back by a later DRAW" {
-  with_server(() => {
-    draw_the_village()
+  with_town(() => {
     expect send("ann", "BEGIN") == "OK"
     commit("DROP east")
     expect send("ann", "DRAW east {strip(10, 22)}\nPREVIEW\nCOMMIT\nADDRESS mill")
@@ -393,8 +362,7 @@ test "a zone that someone dropped after BEGIN isn't brought back by a later DRAW
 }
 
 test "a zone that someone added and then dropped is in conflict, until the draft takes it back" {
-  with_server(() => {
-    draw_the_village()
+  with_town(() => {
     begin("ann", "DRAW north 0 10 10 10 5 15")
     commit("DRAW north 0 10 10 10 5 15")
     commit("DROP north")
@@ -404,8 +372,7 @@ test "a zone that someone added and then dropped is in conflict, until the draft
 }
 
 test "a dropped zone's land may be taken, and other zones added" {
-  with_server(() => {
-    draw_the_village()
+  with_town(() => {
     expect send("ann", "BEGIN") == "OK"
     commit("DROP east")
     expect send("ann", "DRAW west {strip(0, 20)}\nDRAW north 0 10 10 10 5 15\nCOMMIT\nADDRESS mill")
@@ -468,19 +435,8 @@ test "the draft's map is the latest one with my edits, and looking at it changes
   })
 }
 
-// The tests below start from this map, with Ann just after her BEGIN.
-fn with_town(scenario: fn()) {
-  with_server(() => {
-    draw_west_and_east()
-    expect send("ann", "REGISTER bakery 1 5 school 12 5 mill 17 5\nBEGIN") == "OK\nOK"
-    scenario()
-  })
-}
-
-fn draft_shape(zone: Str) -> Text { send("ann", "SHAPE {zone} DRAFT") }
-
 test "a cut gives the ground on its left to the new zone" {
-  with_town(() => {
+  with_session(() => {
     expect send("ann", "CUT east near 14 0 14 0 14 3 14 10 14 10\nCOMMIT") == "OK\nOK"
     expect send("bo", "SHAPE near\nSHAPE east") == "OK {strip(10, 14)}\nOK {strip(14, 20)}"
   })
@@ -507,7 +463,7 @@ test "a border edit's refusals come in order, and each owes a dash" {
     ("BEND 10 0 12 5 10 0", "path"),
     ("BEND 5 0 5 10", "path"),
   ]
-  with_town(() => {
+  with_session(() => {
     for (request, reason) in refused {
       expect send("ann", request) == "ERR {reason}"
       expect send("ann", "COMMIT\nOVERLOOK") == "ERR incomplete -\nOK"
@@ -519,7 +475,7 @@ test "a border edit's refusals come in order, and each owes a dash" {
 }
 
 test "a cut and a merge move a border" {
-  with_town(() => {
+  with_session(() => {
     expect send("ann", "CUT east strip 14 0 14 10\nMERGE west strip\nPREVIEW")
       == "OK\nOK\nOK 1 stranded 0 lost 1 gained 0"
     expect draft_shape("west") == "OK 0 0 14 0 14 10 0 10"
@@ -532,7 +488,7 @@ test "a cut and a merge move a border" {
 }
 
 test "a hole is kept by a cut, and then filled by a merge" {
-  with_town(() => {
+  with_session(() => {
     expect send("ann", "DRAW east {strip(10, 20)} HOLE 16 4 18 4 18 6 16 6") == "OK"
     expect send("ann", "CUT east far 17 10 17 0\nCUT east far 14 10 14 0") == "ERR path\nOK"
     expect draft_shape("far") == "OK 14 0 20 0 20 10 14 10 HOLE 16 4 16 6 18 6 18 4"
@@ -544,7 +500,7 @@ test "a hole is kept by a cut, and then filled by a merge" {
 }
 
 test "a merge may enclose ground, and settles nothing" {
-  with_town(() => {
+  with_session(() => {
     expect send("ann", "DRAW cap 0 10 3 10 5 12 10 10 10 15 0 15") == "OK"
     expect send("ann", "DRAW west 0 0 1 1\nMERGE west cap") == "ERR short\nOK"
     expect draft_shape("west") == "OK 0 0 10 0 10 15 0 15 HOLE 3 10 5 12 10 10"
@@ -553,7 +509,7 @@ test "a merge may enclose ground, and settles nothing" {
 }
 
 test "zones that overlap, or only meet at a point, aren't merged" {
-  with_town(() => {
+  with_session(() => {
     expect send("ann", "DRAW tip 20 10 25 10 25 15\nMERGE east tip") == "OK\nERR apart"
     expect send("ann", "DRAW tip 15 5 25 10 25 15\nMERGE tip east") == "OK\nERR overlap east tip"
     expect send("ann", "ABORT\nMERGE west east\nSHAPE west DRAFT")
@@ -562,7 +518,7 @@ test "zones that overlap, or only meet at a point, aren't merged" {
 }
 
 test "merging away a zone that my draft added leaves someone else's of that name alone" {
-  with_town(() => {
+  with_session(() => {
     expect send("ann", "CUT east strip 14 0 14 10") == "OK"
     commit("DRAW strip {strip(50, 60)}")
     expect send("ann", "PREVIEW\nMERGE west strip\nCOMMIT") == "ERR conflict strip\nOK\nOK"
@@ -571,7 +527,7 @@ test "merging away a zone that my draft added leaves someone else's of that name
 }
 
 test "once my zone is merged away, someone else's of that name shows on the draft's map" {
-  with_town(() => {
+  with_session(() => {
     expect send("ann", "CUT east strip 14 0 14 10") == "OK"
     commit("DRAW strip 30 0 40 0 40 10 30 10")
     expect send("ann", "MERGE west strip") == "OK"
@@ -581,7 +537,7 @@ test "once my zone is merged away, someone else's of that name shows on the draf
 }
 
 test "a bend puts a corner on a slanted edge, for a cut to start from" {
-  with_town(() => {
+  with_session(() => {
     expect send("ann", "BEND 10 0 13 7 10 10\nBEND 10 0 11 3 13 7\nCUT east upper 11 3 20 3")
       == "OK\nOK\nOK"
     expect draft_shape("west") == "OK 0 0 10 0 11 3 13 7 10 10 0 10"
@@ -594,7 +550,7 @@ test "a bend puts a corner on a slanted edge, for a cut to start from" {
 }
 
 test "a bend stops where three zones meet, and may move the map's outer border" {
-  with_town(() => {
+  with_session(() => {
     expect send("ann", "CUT east upper 10 4 20 4\nBEND 10 2 8 5 10 8") == "OK\nERR path"
     expect send("ann", "BEND 10 4 8 6 10 10\nBEND 0 8 3 5 0 2") == "OK\nOK"
     expect draft_shape("west") == "OK 0 0 10 0 10 4 8 6 10 10 0 10 0 8 3 5 0 2"
@@ -605,7 +561,7 @@ test "a bend stops where three zones meet, and may move the map's outer border" 
 }
 
 test "a corner on a straight side stops a bend, until a straight bend tidies it away" {
-  with_town(() => {
+  with_session(() => {
     expect send("ann", "DRAW west 0 0 10 0 10 5 10 10 0 10") == "OK"
     expect send("ann", "BEND 10 0 12 5 10 10\nBEND 10 0 10 5") == "ERR path\nOK"
     expect draft_shape("west") == "OK 0 0 10 0 10 10 0 10"
@@ -616,7 +572,7 @@ test "a corner on a straight side stops a bend, until a straight bend tidies it 
 }
 
 test "a neighbor that's committed after a bend isn't bent" {
-  with_town(() => {
+  with_session(() => {
     expect send("ann", "BEND 0 10 5 8 10 10\nPREVIEW") == "OK\nOK 0 stranded 0 lost 0 gained 0"
     commit("DRAW north 0 10 10 10 10 20 0 20")
     expect send("ann", "COMMIT PREVIEWED\nSHAPE north\nLOCATE 5 9")
@@ -625,7 +581,7 @@ test "a neighbor that's committed after a bend isn't bent" {
 }
 
 test "a bend right round a zone turns it inside out" {
-  with_town(() => {
+  with_session(() => {
     expect send("ann", "DRAW isle 30 0 40 0 40 10 30 10") == "OK"
     expect send("ann", "BEND 40 0 45 -5 25 -5 25 15 45 15 40 10\nCOMMIT") == "OK\nOK"
     expect send("ann", "LOCATE 35 5\nLOCATE 27 5") == "OK -\nOK isle"
@@ -633,7 +589,7 @@ test "a bend right round a zone turns it inside out" {
 }
 
 test "a bend that doesn't suit one zone changes none, and keeps the preview" {
-  with_town(() => {
+  with_session(() => {
     expect send("ann", "PREVIEW") == "OK 0 stranded 0 lost 0 gained 0"
     expect send("ann", "BEND 10 2 -5 5 10 8") == "ERR crossing"
     expect draft_shape("east") == "OK 10 0 20 0 20 10 10 10"
@@ -642,7 +598,7 @@ test "a bend that doesn't suit one zone changes none, and keeps the preview" {
 }
 
 test "a bend conflicts with someone else's change to a zone that it reshaped" {
-  with_town(() => {
+  with_session(() => {
     expect send("ann", "BEND 10 2 14 5 10 8") == "OK"
     commit("DRAW east {strip(10, 22)}")
     expect send("ann", "COMMIT") == "ERR conflict east"
@@ -653,7 +609,7 @@ test "a bend conflicts with someone else's change to a zone that it reshaped" {
 
 test "of a border edit and a drop of its zone that are sent at once, just one commits" {
   request = each("CUT east far 14 10 14 0", "MERGE west east", "BEND 20 0 25 5 20 10")
-  with_town(() => {
+  with_session(() => {
     begin("bo", "DROP east")
     requests = [("ann", "{request}\nCOMMIT"), ("bo", "COMMIT")]
     replies =
@@ -672,7 +628,7 @@ test "of a border edit and a drop of its zone that are sent at once, just one co
 // ## Unknown commands
 
 test "an unknown command keeps the draft" {
-  with_town(() => {
+  with_session(() => {
     expect send("ann", "CUT east strip 14 0 14 10\nMERGE west strip") == "OK\nOK"
     expect send("ann", "PREVEIW") == "ERR unknown"
     expect draft_shape("west") == "OK 0 0 14 0 14 10 0 10"
@@ -681,7 +637,7 @@ test "an unknown command keeps the draft" {
 }
 
 test "an unknown command keeps the preview, which commits after OVERLOOK" {
-  with_town(() => {
+  with_session(() => {
     expect send("ann", "DROP west\nPREVIEW") == "OK\nOK 1 stranded 1 lost 0 gained 0"
     expect send("ann", "PAEG 0 10") == "ERR unknown"
     expect send("ann", "PAGE 0 10") == "OK 1\nstranded bakery 1 5 west -"
@@ -707,7 +663,7 @@ test "unknown commands that are sent together each get one reply, whatever their
 }
 
 test "an unknown command closes the connection once its session has ended" {
-  with_town(() => {
+  with_session(() => {
     expect send("ann", "STAUTS\nBEGIN") == "ERR unknown\nERR in_session"
     ending = each("ABORT", "OVERLOOK\nCOMMIT", "OVERLOOK\nPREVIEW\nCOMMIT PREVIEWED")
     for request in ending.lines() { expect send("ann", request).starts_with("OK") }
@@ -720,8 +676,8 @@ test "an unknown command closes the connection once its session has ended" {
 test "half of a redraw isn't committed when the other half's command is mistyped" {
   east = "east {strip(6, 20)}"
   typo = each("DRWA {east}", "\u{1b}[ADRAW {east}", "DROPeast")
-  with_server(() => {
-    draw_the_village()
+  with_town(() => {
+    expect send("owner", "REGISTER school 8 5") == "OK"
     expect send("ann", "BEGIN\nDRAW west {strip(0, 6)}\n{typo}\nCOMMIT\nADDRESS school")
       == "OK\nOK\nERR unknown\nERR incomplete -\nOK 8 5 west"
     expect draft_shape("east") == "OK {strip(10, 20)}"
@@ -738,7 +694,7 @@ test "a blank line neither closes a connection nor owes anything" {
 }
 
 test "an HTTP request is an unknown command, and nothing after it is carried out" {
-  with_town(() => {
+  with_session(() => {
     body = each("UNREGISTER mill", "BEGIN\nUNREGISTER mill")
     reply = write_bytes("browser", "POST / HTTP/1.1{each("\n", "\r\n")}{body}\n", 1s)
     expect reply.bytes() == "ERR unknown\n" and reply.is_closed()
@@ -747,7 +703,7 @@ test "an HTTP request is an unknown command, and nothing after it is carried out
 }
 
 test "an HTTP request can't open a session by its method" {
-  with_town(() => {
+  with_session(() => {
     reply = write_bytes("browser", "BEGIN / HTTP/1.1\r\nHost: zones\r\n\r\nUNREGISTER mill\n", 1s)
     expect reply.bytes() == "ERR syntax\nERR unknown\n" and reply.is_closed()
     expect send("bo", "ADDRESS mill") == "OK 17 5 east"
@@ -756,7 +712,7 @@ test "an HTTP request can't open a session by its method" {
 
 test "nothing inside a TLS or STUN message is carried out" {
   header: List<u8> = each([0x16, 3, 1, 0, 64, 1, 0, 0, 60], [0, 1, 0, 16, 0x21, 0x12, 0xa4, 0x42])
-  with_town(() => {
+  with_session(() => {
     reply = write_bytes("browser", concat([header, "\nBEGIN\nUNREGISTER mill\n"]), 1s)
     expect reply.bytes() == "ERR unknown\n" and reply.is_closed()
     expect send("bo", "ADDRESS mill") == "OK 17 5 east"
@@ -766,7 +722,7 @@ test "nothing inside a TLS or STUN message is carried out" {
 // ## Overlooking one name
 
 test "getting past a typo doesn't wave through a refused DRAW" {
-  with_town(() => {
+  with_session(() => {
     expect send("ann", "DRAW west {strip(0, 6)}\nDRAW east 6 0 20 10 20 0 6 10\nPREVEIW\nCOMMIT")
       == "OK\nERR crossing\nERR unknown\nERR incomplete -"
     expect send("ann", "OVERLOOK -\nCOMMIT") == "OK\nERR incomplete east"
@@ -775,7 +731,7 @@ test "getting past a typo doesn't wave through a refused DRAW" {
 }
 
 test "OVERLOOK settles just the name that it's given, and keeps the draft and its preview" {
-  with_town(() => {
+  with_session(() => {
     expect send("bo", "OVERLOOK -") == "ERR no_session"
     expect send("ann", "DROP west\nPREVIEW") == "OK\nOK 1 stranded 1 lost 0 gained 0"
     expect send("ann", "DROP a\nDROP b") == "ERR missing\nERR missing"
@@ -788,7 +744,7 @@ test "OVERLOOK settles just the name that it's given, and keeps the draft and it
 }
 
 test "one dash stands for several refusals, and a refused COMMIT or PAGE owes nothing" {
-  with_town(() => {
+  with_session(() => {
     expect send("ann", "DROP west east\nCUT east half 14 0 14 9\nHELP\nBEGIN")
       == "ERR syntax\nERR path\nERR unknown\nERR in_session"
     expect send("ann", "OVERLOOK -\nCOMMIT") == "OK\nERR incomplete west"
@@ -800,7 +756,7 @@ test "one dash stands for several refusals, and a refused COMMIT or PAGE owes no
 // ## A draft that should have been discarded
 
 test "a refused ABORT holds up the commit, but only in a session" {
-  with_town(() => {
+  with_session(() => {
     expect send("ann", "DROP west\nABORT now\nCOMMIT") == "OK\nERR syntax\nERR incomplete -"
     expect send("ann", "ABORT\nABORT now") == "OK\nERR syntax"
     expect send("ann", "BEGIN\nCOMMIT\nLOCATE 1 5") == "OK\nOK\nOK west"
@@ -808,7 +764,7 @@ test "a refused ABORT holds up the commit, but only in a session" {
 }
 
 test "a draft whose commit was refused isn't committed with the next one in the file" {
-  with_town(() => {
+  with_session(() => {
     first = "BEGIN\nDROP west\nCOMMIT PREVIEWED"
     second = "BEGIN\nDRAW far 30 0 40 0 40 10\nCOMMIT"
     expect send("bo", "{first}\n{second}\nLOCATE 1 5")
@@ -827,7 +783,7 @@ fn send_and_pause(connection: Str, bytes: [u8], pause: Duration) -> Text {
 
 test "a pause within a line keeps the draft" {
   pause = each(65s, 29m)
-  with_town(() => {
+  with_session(() => {
     expect send("ann", "CUT east strip 14 0 14 10\nMERGE west strip") == "OK\nOK"
     expect send_and_pause("ann", "\u{1b}[A", pause) == ""
     expect send("ann", "") == "ERR unknown"
@@ -839,7 +795,7 @@ test "a pause within a line keeps the draft" {
 test "requests get the same replies wherever they pause, and however long they take" {
   requests = "LOCATE 1 5\nBEGIN\nDRAW west {strip(0, 5)}\nHELP\nSHAPE west DRAFT\nABORT\nSTATUS\n"
   seed = each(0..4)
-  with_town(() => {
+  with_session(() => {
     var rng = random.new(u64(seed)), replies = "", sent = 0
     while sent < requests.size {
       piece = requests.bytes[sent..].first_items(1 + rng.below(6))
@@ -854,7 +810,7 @@ test "requests get the same replies wherever they pause, and however long they t
 test "30 minutes without a byte close a connection, and its unfinished line isn't carried out" {
   client = each("ann", "bo")
   bytes = each("\n", "UNREGISTER mill")
-  with_town(() => {
+  with_session(() => {
     _ = send_and_pause(client, bytes, 29m + 50s)
     expect not write_bytes(client, "", 1s).is_closed()
     wait(10s)
