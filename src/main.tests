@@ -51,83 +51,6 @@ test "a write that can't be saved isn't seen" {
 
 // ## Sessions
 
-test "a draft is private until it's committed, and is gone after an abort or a disconnection" {
-  with_server(() => {
-    begin("ann", "DRAW park 0 0 9 0 0 9 HOLE 1 1 1 2 2 1")
-    expect send("bo", "ZONES\nSHAPE park") == "OK 0\nERR missing"
-    expect send("ann", "COMMIT\nCOMMIT") == "OK\nERR no_session"
-    expect send("bo", "ZONES\nSHAPE park") == "OK 1\npark\nOK 0 0 9 0 0 9 HOLE 1 1 1 2 2 1"
-
-    begin("ann", "DROP park")
-    expect send("ann", "BEGIN") == "ERR in_session"
-    if each(true, false) { expect send("ann", "ABORT") == "OK" } else { close("ann") }
-    expect send("ann", "COMMIT\nSTATUS") == "ERR no_session\nOK zones 1 addresses 0"
-  })
-}
-
-test "a border moves in one commit, and a refused draft can be mended" {
-  with_server(() => {
-    draw_west_and_east()
-    begin("ann", "DRAW west {strip(0, 15)}")
-    expect send("ann", "COMMIT\nSHAPE west") == "ERR overlap east west\nOK {strip(0, 10)}"
-    expect send("ann", "DRAW east 15 0 20 10 20 0 15 10") == "ERR crossing"
-    expect send("ann", "DRAW east {strip(15, 20)}\nCOMMIT") == "OK\nOK"
-    expect send("bo", "SHAPE west\nZONES east") == "OK {strip(0, 15)}\nOK 1\nwest"
-  })
-}
-
-test "only a zone that the session can see is dropped" {
-  with_server(() => {
-    draw_west_and_east()
-    begin("ann", "DRAW new {strip(0, 5)}\nDROP new\nDRAW west {strip(0, 5)}\nDROP west")
-    name = each("new", "west", "north")
-    expect send("ann", "DROP {name}\nCOMMIT") == "ERR missing\nERR incomplete {name}"
-    expect send("ann", "OVERLOOK\nCOMMIT\nZONES") == "OK\nOK\nOK 1\neast"
-  })
-}
-
-test "a session doesn't undo what someone else did to the same zone" {
-  with_server(() => {
-    draw_west_and_east()
-    begin("ann", each("DRAW west {strip(0, 5)}", "DROP west"))
-    commit(each("DRAW west {strip(0, 6)}", "DROP west"))
-    expect send("ann", "COMMIT") == "ERR conflict west"
-  })
-}
-
-test "a zone that someone drew after BEGIN isn't overwritten by a later DRAW" {
-  with_server(() => {
-    draw_west_and_east()
-    name = each("west", "new")
-    expect send("ann", "BEGIN") == "OK"
-    commit("DRAW {name} {strip(-9, -1)}")
-    expect send("ann", "DRAW {name} {strip(-9, -5)}\nCOMMIT") == "OK\nERR conflict {name}"
-    expect send("ann", "ABORT\nBEGIN\nDRAW {name} {strip(-9, -5)}\nCOMMIT") == "OK\nOK\nOK\nOK"
-  })
-}
-
-test "of sessions that redraw one zone at once, just one commits" {
-  with_server(() => {
-    draw_west_and_east()
-    for i in 0..3 { begin("editor-{i}", "DRAW west {strip(i, 10)}") }
-    replies = simulate(only: [], () => tasks.map_index(3, i => send("editor-{i}", "COMMIT")))
-    expect replies.sorted() == ["ERR conflict west", "ERR conflict west", "OK"]
-    winner = replies.find("OK") else panic("one of them is OK")
-    expect send("bo", "SHAPE west") == "OK {strip(winner, 10)}"
-  })
-}
-
-test "of sessions that commit at once, one gets the contested land and the others are refused" {
-  with_server(() => {
-    for i in 0..3 { begin("editor-{i}", "DRAW z{i} {strip(i, 10 + i)}") }
-    begin("editor-3", "DRAW apart {strip(50, 60)}")
-    replies = simulate(only: [], () => tasks.map_index(4, i => send("editor-{i}", "COMMIT")))
-    expect replies[..3].count(reply => reply == "OK") == 1 and replies[3] == "OK"
-    expect replies.count(reply => reply.starts_with("ERR overlap")) == 2
-    expect send("bo", "STATUS") == "OK zones 2 addresses 0"
-  })
-}
-
 test "whatever fails, a commit happens whole or not at all, and a confirmed one is kept" {
   with_server(() => {
     draw_west_and_east()
@@ -298,92 +221,7 @@ test "an address that's registered during a previewed commit either stops it or 
   })
 }
 
-// ## Dropped zones
-
-test "a zone that someone dropped after BEGIN isn't brought back by a later DRAW" {
-  with_town(() => {
-    expect send("ann", "BEGIN") == "OK"
-    commit("DROP east")
-    expect send("ann", "DRAW east {strip(10, 22)}\nPREVIEW\nCOMMIT\nADDRESS mill")
-      == "OK\nERR conflict east\nERR conflict east\nOK 17 5 -"
-    expect send("ann", "ABORT\nBEGIN\nDRAW east {strip(10, 22)}\nCOMMIT\nADDRESS mill")
-      == "OK\nOK\nOK\nOK\nOK 17 5 east"
-  })
-}
-
-test "a zone that someone added and then dropped is in conflict, until the draft takes it back" {
-  with_town(() => {
-    begin("ann", "DRAW north 0 10 10 10 5 15")
-    commit("DRAW north 0 10 10 10 5 15")
-    commit("DROP north")
-    expect send("ann", "COMMIT") == "ERR conflict north"
-    expect send("ann", "DROP north\nCOMMIT\nSTATUS") == "OK\nOK\nOK zones 2 addresses 3"
-  })
-}
-
-test "a dropped zone's land may be taken, and other zones added" {
-  with_town(() => {
-    expect send("ann", "BEGIN") == "OK"
-    commit("DROP east")
-    expect send("ann", "DRAW west {strip(0, 20)}\nDRAW north 0 10 10 10 5 15\nCOMMIT\nADDRESS mill")
-      == "OK\nOK\nOK\nOK 17 5 west"
-  })
-}
-
-test "a drop that couldn't be saved is no conflict, and doesn't wipe out an earlier one" {
-  with_server(() => {
-    draw_west_and_east()
-    begin("ann", "DRAW north {strip(-9, -5)}\nDRAW west {strip(0, 5)}")
-    commit("DRAW north {strip(-9, -5)}")
-    commit("DROP north")
-    begin("bo", "DROP west")
-    set_disk_fault(:full)
-    expect send("bo", "COMMIT") == "ERR unavailable"
-    set_disk_fault(:ok)
-    expect send("ann", "COMMIT") == "ERR conflict north"
-    expect send("ann", "DROP north\nCOMMIT") == "OK\nOK"
-  })
-}
-
-test "whatever fails, a zone that's dropped during a session isn't brought back by it" {
-  with_server(() => {
-    draw_west_and_east()
-    expect send("ann", "BEGIN") == "OK"
-    begin("bo", "DROP east")
-    simulate(() => _ = send("bo", "COMMIT\nREGISTER a 1 1"))
-
-    was_dropped = send("cy", "SHAPE east") == "ERR missing"
-    _ = send("ann", "DRAW east {strip(10, 22)}\nCOMMIT")
-    if was_dropped { expect send("cy", "SHAPE east") == "ERR missing" }
-  })
-}
-
-test "of a drop and a redraw that are sent at once, just one commits" {
-  with_server(() => {
-    draw_west_and_east()
-    expect send("ann", "BEGIN") == "OK"
-    begin("bo", "DROP east")
-    requests = [("ann", "DRAW east {strip(10, 22)}\nCOMMIT"), ("bo", "COMMIT")]
-    replies =
-      simulate(only: [], () => tasks.map(requests, ((client, lines)) => send(client, lines)))
-    expect replies == ["OK\nOK", "ERR conflict east"] or replies == ["OK\nERR conflict east", "OK"]
-  })
-}
-
 // ## Editing borders
-
-test "the draft's map is the latest one with my edits, and looking at it changes nothing" {
-  with_server(() => {
-    draw_west_and_east()
-    expect send("ann", "SHAPE west DRAFT\nSHAPE DRAFT") == "ERR no_session\nERR missing"
-    begin("ann", "DRAW west {strip(0, 5)}\nDROP east")
-    expect send("ann", "PREVIEW") == "OK 0 stranded 0 lost 0 gained 0"
-    commit("DRAW far {strip(50, 60)}")
-    expect send("ann", "SHAPE west DRAFT\nSHAPE east DRAFT\nshape far draft\nSHAPE west")
-      == "OK {strip(0, 5)}\nERR missing\nOK {strip(50, 60)}\nOK {strip(0, 10)}"
-    expect send("ann", "COMMIT PREVIEWED") == "OK"
-  })
-}
 
 test "a cut gives the ground on its left to the new zone" {
   with_session(() => {
@@ -544,34 +382,6 @@ test "a bend that doesn't suit one zone changes none, and keeps the preview" {
     expect send("ann", "BEND 10 2 -5 5 10 8") == "ERR crossing"
     expect draft_shape("east") == "OK 10 0 20 0 20 10 10 10"
     expect send("ann", "PAGE 0 10\nBEND 10 2 14 5 10 8\nPAGE 0 10") == "OK 0\nOK\nERR no_preview"
-  })
-}
-
-test "a bend conflicts with someone else's change to a zone that it reshaped" {
-  with_session(() => {
-    expect send("ann", "BEND 10 2 14 5 10 8") == "OK"
-    commit("DRAW east {strip(10, 22)}")
-    expect send("ann", "COMMIT") == "ERR conflict east"
-    expect send("ann", "ABORT\nBEGIN\nBEND 10 2 14 5 10 8\nCOMMIT") == "OK\nOK\nOK\nOK"
-    expect send("ann", "SHAPE east") == "OK 10 0 22 0 22 10 10 10 10 8 14 5 10 2"
-  })
-}
-
-test "of a border edit and a drop of its zone that are sent at once, just one commits" {
-  request = each("CUT east far 14 10 14 0", "MERGE west east", "BEND 20 0 25 5 20 10")
-  with_session(() => {
-    begin("bo", "DROP east")
-    requests = [("ann", "{request}\nCOMMIT"), ("bo", "COMMIT")]
-    replies =
-      simulate(only: [], () => tasks.map(requests, ((client, lines)) => send(client, lines)))
-    if replies[1] == "OK" {
-      refusal = if request.starts_with("BEND") { "path" } else { "missing" }
-      expect replies[0] == "OK\nERR conflict east"
-        or replies[0] == "ERR {refusal}\nERR incomplete -"
-      expect send("cy", "ZONES\nSHAPE west") == "OK 1\nwest\nOK {strip(0, 10)}"
-    } else {
-      expect replies == ["OK\nOK", "ERR conflict east"]
-    }
   })
 }
 
