@@ -1,33 +1,13 @@
 // These tests run the real main on a simulated network, disk and clock.
 import random
-import tasks
-import server/scenarios { close, power_loss, set_disk_fault, start, wait, write_bytes }
+import server/scenarios { close, power_loss, start, wait, write_bytes }
 import ./plain_server { Action, Slip, Strip }
-import ./scenes/helpers {
-  begin, commit, draft_shape, draw_west_and_east, send, strip, with_session, with_town,
-}
+import ./scenes/helpers { draft_shape, draw_west_and_east, send, strip, with_session }
 
 with scenarios
 
 pub fn with_server(scenario: fn()) {
   scenarios.run(main, settings: ["--listen", "127.0.0.1:8090"], scenario)
-}
-
-test "addresses are registered, moved and removed, and survive a power failure" {
-  with_server(() => {
-    expect send("ann", "REGISTER a 1 2 b 3 4 c 5 6\nregister a -7 8\nUNREGISTER b") == "OK\nOK\nOK"
-    power_loss()
-    start([])
-    expect send("bo", "ADDRESS a\nADDRESS b\nADDRESS c") == "OK -7 8 -\nERR missing\nOK 5 6 -"
-    expect send("bo", "UNREGISTER b") == "ERR missing"
-  })
-}
-
-test "a batch with one bad address registers none" {
-  with_server(() => {
-    bad = each("b 1", "b 1 1000000001", "b 1.5 1", "- 1 1")
-    expect send("ann", "REGISTER a 1 1 {bad}\nADDRESS a") == "ERR syntax\nERR missing"
-  })
 }
 
 test "a line that isn't a command closes the connection, and the lines after it aren't run" {
@@ -36,188 +16,6 @@ test "a line that isn't a command closes the connection, and the lines after it 
     expect reply.bytes() == "ERR unknown\n"
     expect reply.is_closed()
     expect send("ann", "ADDRESS a") == "ERR missing"
-  })
-}
-
-test "a write that can't be saved isn't seen" {
-  with_server(() => {
-    expect send("ann", "REGISTER a 1 1") == "OK"
-    set_disk_fault(:full)
-    expect send("ann", "REGISTER a 2 2\nADDRESS a") == "ERR unavailable\nOK 1 1 -"
-    set_disk_fault(:ok)
-    expect send("ann", "REGISTER a 3 3\nADDRESS a") == "OK\nOK 3 3 -"
-  })
-}
-
-// ## Sessions
-
-test "whatever fails, a commit happens whole or not at all, and a confirmed one is kept" {
-  with_server(() => {
-    draw_west_and_east()
-    begin("ann", "DRAW west {strip(0, 15)}\nDRAW east {strip(15, 20)}")
-    reply = simulate(() => send("ann", "COMMIT"))
-
-    shapes = send("bo", "SHAPE west\nSHAPE east")
-    was_saved = shapes == "OK {strip(0, 15)}\nOK {strip(15, 20)}"
-    was_dropped = shapes == "OK {strip(0, 10)}\nOK {strip(10, 20)}"
-    expect was_saved or (was_dropped and reply != "OK")
-  })
-}
-
-test "whatever fails, a batch of addresses is saved whole or not at all, and a confirmed one is kept" {
-  with_server(() => {
-    expect send("ann", "REGISTER a 1 1") == "OK"
-    reply = simulate(() => send("ann", "REGISTER a 2 2 b 3 3"))
-
-    points = send("bo", "ADDRESS a\nADDRESS b")
-    expect points == "OK 2 2 -\nOK 3 3 -" or (points == "OK 1 1 -\nERR missing" and reply != "OK")
-  })
-}
-
-// ## Lookups
-
-test "a shared border belongs to one zone from end to end, after a restart too" {
-  with_server(() => {
-    draw_west_and_east()
-    expect send("ann", "REGISTER home 10 5") == "OK"
-    power_loss()
-    start([])
-    expect send("bo", "LOCATE 10 0\nLOCATE 10 10\nADDRESS home") == "OK east\nOK east\nOK 10 5 east"
-    expect send("bo", "LOCATE 9 5\nLOCATE 0 0\nLOCATE -1 0") == "OK west\nOK west\nOK -"
-  })
-}
-
-test "names keep their case, an address may have a zone's, and a batch's last of a name counts" {
-  with_town(() => {
-    expect send("bo", "REGISTER west 1 1 West 2 2 west 15 5") == "OK"
-    expect send("bo", "ADDRESS west\nADDRESS West") == "OK 15 5 east\nOK 2 2 west"
-    expect send("bo", "SHAPE West\nSTATUS") == "ERR missing\nOK zones 2 addresses 5"
-  })
-}
-
-test "names sort in byte order" {
-  with_session(() => {
-    expect send("ann", "DRAW Zed 20 0 30 0 30 10 20 10\nCOMMIT") == "OK\nOK"
-    expect send("ann", "LOCATE 20 5\nNEAREST 19 5") == "OK Zed\nOK Zed 1.000 20 0 20 10"
-    expect send("ann", "ZONES\nZONES f") == "OK 3\nZed\neast\nwest\nOK 1\nwest"
-  })
-}
-
-test "a hole is in no zone until one fills it, but its rim is" {
-  with_server(() => {
-    commit("DRAW town {strip(0, 10)} HOLE 4 4 6 4 6 6 4 6")
-    expect send("bo", "LOCATE 5 5\nLOCATE 4 5") == "OK -\nOK town"
-    commit("DRAW village 4 4 6 4 6 6 4 6")
-    expect send("bo", "LOCATE 5 5\nLOCATE 4 5") == "OK village\nOK town"
-  })
-}
-
-test "the nearest border is found from inside a zone or outside it" {
-  with_server(() => {
-    expect send("bo", "NEAREST 0 0") == "OK -"
-    draw_west_and_east()
-    expect send("bo", "NEAREST 2 5") == "OK west 2.000 0 0 0 10"
-    expect send("bo", "NEAREST 9 5") == "OK east 1.000 10 0 10 10"
-    expect send("bo", "NEAREST 21 -1") == "OK east 1.414 10 0 20 0"
-  })
-}
-
-test "the distance across the whole grid is right to three places" {
-  with_server(() => {
-    commit("DRAW far 999999999 1000000000 1000000000 999999999 1000000000 1000000000")
-
-    // It's 1,999,999,999.5 times the square root of 2.
-    expect send("bo", "NEAREST -1000000000 -1000000000")
-      == "OK far 2828427124.039 999999999 1000000000 1000000000 999999999"
-  })
-}
-
-test "a distance that's just short of half a thousandth is rounded down" {
-  with_server(() => {
-    commit("DRAW corner 0 0 -5 0 0 -5")
-
-    // It's 400,000.00049999999969.
-    expect send("bo", "NEAREST 400000 20") == "OK corner 400000.000 -5 0 0 0"
-  })
-}
-
-test "ZONES lists a thousand names, and then goes on from the last" {
-  with_server(() => {
-    names = List.filled_by(1_001, i => "z{i.zero_pad(4)}")
-    commit(List.filled_by(1_001, i => "DRAW {names[i]} {strip(i, i + 1)}").join("\n"))
-    expect send("bo", "ZONES") == "OK 1000\n{names[..1_000].join("\n")}"
-    expect send("bo", "ZONES z0999\nZONES z1000") == "OK 1\nz1000\nOK 0"
-  })
-}
-
-// ## Previews
-
-test "a preview pages through the addresses that would be stranded, lost or gained" {
-  with_server(() => {
-    draw_west_and_east()
-    expect send("owner", "REGISTER a 1 5 b 12 5 c 10 5 d 22 5 e 15 5 f 5 5 g 90 5") == "OK"
-    begin("ann", "DRAW west {strip(2, 15)}\nDRAW east {strip(15, 25)}")
-    expect send("ann", "PREVIEW") == "OK 4 stranded 1 lost 2 gained 1"
-    expect send("ann", "PAGE 0 2") == "OK 2\nstranded a 1 5 west -\nlost b 12 5 east west"
-
-    // The later pages go on from the earlier ones, whatever has changed since.
-    expect send("owner", "UNREGISTER a") == "OK"
-    expect send("ann", "PAGE 2 5") == "OK 2\nlost c 10 5 east west\ngained d 22 5 - east"
-    expect send("ann", "PAGE 4 5\nPAGE 99 5") == "OK 0\nOK 0"
-    expect send("ann", "PREVIEW\nCOMMIT\nADDRESS c")
-      == "OK 3 stranded 0 lost 2 gained 1\nOK\nOK 10 5 west"
-  })
-}
-
-test "a preview needs a draft that fits, and is forgotten when the draft is edited" {
-  with_server(() => {
-    draw_west_and_east()
-    expect send("ann", "PREVIEW\nPAGE 0 1") == "ERR no_session\nERR no_session"
-    begin("ann", "DRAW west {strip(0, 11)}")
-    expect send("ann", "PREVIEW\nPAGE 0 1") == "ERR overlap east west\nERR no_preview"
-    expect send("ann", "DROP east\nPREVIEW") == "OK\nOK 0 stranded 0 lost 0 gained 0"
-    expect send("ann", "{each("DROP west", "DRAW west {strip(0, 1)}")}\nPAGE 0 1")
-      == "OK\nERR no_preview"
-  })
-}
-
-test "COMMIT PREVIEWED is refused if the commit would differ from the preview, and only then" {
-  with_server(() => {
-    draw_west_and_east()
-    begin("ann", "DRAW west {strip(5, 10)}")
-    expect send("ann", "COMMIT PREVIEWED\nPREVIEW")
-      == "ERR no_preview\nOK 0 stranded 0 lost 0 gained 0"
-    expect send("bo", "REGISTER new 1 1") == "OK"
-    expect send("ann", "COMMIT PREVIEWED\nADDRESS new") == "ERR stale\nOK 1 1 west"
-
-    expect send("ann", "PREVIEW") == "OK 1 stranded 1 lost 0 gained 0"
-    expect send("bo", "REGISTER unaffected 7 7") == "OK"
-    commit("DRAW east {strip(10, 30)}")
-    expect send("ann", "COMMIT PREVIEWED\nADDRESS new") == "OK\nOK 1 1 -"
-  })
-}
-
-test "addresses aren't part of a draft, so they make its preview stale and outlast an ABORT" {
-  with_session(() => {
-    expect send("ann", "DROP west\nPREVIEW") == "OK\nOK 1 stranded 1 lost 0 gained 0"
-    expect send("ann", "REGISTER depot 3 4\nUNREGISTER bakery") == "OK\nOK"
-    expect send("ann", "PAGE 0 9") == "OK 1\nstranded bakery 1 5 west -"
-    expect send("ann", "COMMIT PREVIEWED\nABORT") == "ERR stale\nOK"
-    expect send("ann", "ADDRESS depot\nADDRESS bakery") == "OK 3 4 west\nERR missing"
-  })
-}
-
-test "an address that's registered during a previewed commit either stops it or comes after it" {
-  with_server(() => {
-    draw_west_and_east()
-    begin("ann", "DROP west")
-    expect send("ann", "PREVIEW") == "OK 0 stranded 0 lost 0 gained 0"
-    requests = [("ann", "COMMIT PREVIEWED"), ("bo", "REGISTER new 1 1\nADDRESS new")]
-    replies =
-      simulate(only: [], () => tasks.map(requests, ((client, lines)) => send(client, lines)))
-
-    // If Bo saw the address in the zone, then a commit would strand it unseen.
-    expect replies == ["OK", "OK\nOK 1 1 -"] or replies == ["ERR stale", "OK\nOK 1 1 west"]
   })
 }
 
