@@ -1,7 +1,6 @@
 import random
 import ./model { Rings, rings_of }
-
-fn shape_of(rings: Rings) -> Frozen<Shape> { Frozen.of(Shape(rings[0], rings[1..])) }
+import ./shapes { shape_of }
 
 // Names the shapes z0, z1 and so on. The first two are committed, and the rest are in the draft.
 fn bent_map(map: [Rings], path: [Point]) -> List<Rings?> {

@@ -1,8 +1,9 @@
 import random
 import ./model { Rings, rings_of }
+import ./shapes { shape_of }
 
 fn halves(rings: Rings, path: [Point]) -> (Rings, Rings) {
-  (left, right) = split(Shape(rings[0], rings[1..]), path)
+  (left, right) = split(shape_of(rings), path)
   (left.rings, right.rings)
 }
 

@@ -1,6 +1,7 @@
 import ./model { rings_of }
+import ./shapes { shape_of }
 
-fn triangle() -> Frozen<Shape> { Frozen.of(Shape(rings_of("0 0 1 0 0 1")[0], [])) }
+fn triangle() -> Frozen<Shape> { shape_of(rings_of("0 0 1 0 0 1")) }
 
 test "a full draft may trade one zone for another, but not gain one" {
   shape = triangle()

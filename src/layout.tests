@@ -1,13 +1,11 @@
 import random
 import ./model { Rings, rings_of }
+import ./shapes { shape_of }
 import ./wide
 
 // Names the shapes z0, z1 and so on.
 fn zones_of(shapes: [Rings]) -> List<Zone> {
-  List.filled_by(shapes.size, i => {
-    shape = Shape(shapes[i][0], shapes[i][1..]) catch _ { panic("not a valid shape") }
-    Zone { name: "z{i}", shape: Frozen.of(shape) }
-  })
+  List.filled_by(shapes.size, i => Zone { name: "z{i}", shape: shape_of(shapes[i]) })
 }
 
 fn verdict(shapes: [Rings]) -> Text {

@@ -1,7 +1,8 @@
 import random
 import ./model { Rings, rings_of }
+import ./shapes { shape_of }
 
-fn joined(a: Rings, b: Rings) -> Rings { join(Shape(a[0], a[1..]), Shape(b[0], b[1..])).rings }
+fn joined(a: Rings, b: Rings) -> Rings { join(shape_of(a), shape_of(b)).rings }
 
 test "a hole that's filled goes, and one that's partly filled shrinks or divides" {
   (filling, holes) = each(

@@ -278,7 +278,10 @@ pub fn random_holed_shape(edit rng: random.Rng, width: Int) -> Rings {
   rings
 }
 
-// Spreads a grid of width 8 or less over the whole range of coordinates, which changes no answer.
-pub fn spread(rings: [List<Point>]) -> Rings {
-  rings.map(ring => ring.map(p => Point { x: (p.x - 4) * 250_000_000, y: (p.y - 4) * 250_000_000 }))
+// Spreads a grid of this width or less over the whole range of coordinates, which changes no
+// answer.
+pub fn spread(rings: [List<Point>], width: Int = 8) -> Rings {
+  limit = 1_000_000_000
+  step = 2 * limit / width
+  rings.map(ring => ring.map(p => Point { x: p.x * step - limit, y: p.y * step - limit }))
 }

@@ -4,6 +4,11 @@ import random
 import ./layout { Zone }
 import ./model { Rings, rings_of }
 
+// For any test that needs the server's form of rings that it knows to be valid.
+pub fn shape_of(rings: Rings) -> Frozen<Shape> {
+  Frozen.of(Shape(rings[0], rings[1..]) catch _ { panic("not a valid shape") })
+}
+
 fn verdict(rings: Rings) -> Text {
   _ = Shape(rings[0], rings[1..]) catch refusal { return refusal.reply() }
   "OK"
@@ -30,7 +35,7 @@ test "a ring needs three different corners" {
 
 test "repeated corners are dropped, and rings are turned to have the inside on their left" {
   rings = rings_of("0 0 0 9 0 9 9 0 0 0, 1 1 2 1 1 2")
-  expect Shape(rings[0], rings[1..]).rings == rings_of("0 0 9 0 0 9, 1 1 1 2 2 1")
+  expect shape_of(rings).rings == rings_of("0 0 9 0 0 9, 1 1 1 2 2 1")
 }
 
 test "a hole has to be inside the outline, and clear of the other holes" {
@@ -79,17 +84,6 @@ fn model_verdict(rings: Rings) -> Text {
 
 fn has_repeat(ring: [Point]) -> Bool { ring_edges(ring, 0).any(edge => edge.start == edge.end) }
 
-// Stretches a small grid over the whole range of coordinates, which changes no verdict.
-fn stretched(rings: Rings, width: Int) -> Rings {
-  step = 2 * grid.max_coordinate / width
-  rings.map(ring => {
-    ring.map(p => Point {
-      x: p.x * step - grid.max_coordinate,
-      y: p.y * step - grid.max_coordinate,
-    })
-  })
-}
-
 test "random outlines get the model's verdict" {
   var rng = random.new(1), accepted = 0
   for _ in 0..20_000 {
@@ -97,7 +91,7 @@ test "random outlines get the model's verdict" {
     rings: Rings = [model.random_ring(edit rng, corners, 4)]
     if has_repeat(rings[0]) { continue }
     expected = if model.is_simple(rings[0]) { "OK" } else { "ERR crossing" }
-    expect (rings, verdict(rings), verdict(stretched(rings, 4))) == (rings, expected, expected)
+    expect (rings, verdict(rings), verdict(model.spread(rings, 4))) == (rings, expected, expected)
     if expected == "OK" { accepted += 1 }
   }
 
@@ -116,7 +110,7 @@ test "an outline that grows a corner at a time gets the model's verdict, and has
       grown.insert(at, Point { x, y: (ring[at].y + rng.below(9) - 4).clamp(0, 20) })
       if has_repeat(grown) { continue }
       expected = if model.is_simple(grown) { "OK" } else { "ERR crossing" }
-      expect (grown, verdict([grown]), verdict(stretched([grown], 20)))
+      expect (grown, verdict([grown]), verdict(model.spread([grown], 20)))
         == (grown, expected, expected)
       if expected == "OK" { ring = grown }
     }
@@ -124,7 +118,7 @@ test "an outline that grows a corner at a time gets the model's verdict, and has
     points = List.filled_by(21 * 21, i => Point { x: i / 21, y: i % 21 })
     inside = points.map(point => model.covers([ring], point))
     for outline in [ring, ring.reversed()] {
-      zone = Zone { name: "z", shape: Frozen.of(Shape(outline, [])) }
+      zone = Zone { name: "z", shape: shape_of([outline]) }
       expect points.map(point => zone.shape.covers(point)) == inside
       expect layout.holders([zone], points).map(name => name is not none) == inside
     }
@@ -143,7 +137,7 @@ test "random holes get the model's verdict" {
     for _ in 0..1 + rng.below(2) { rings.push(model.random_ring(edit rng, 3, 5)) }
     if rings.any(ring => has_repeat(ring)) { continue }
     expected = model_verdict(rings)
-    expect (rings, verdict(rings), verdict(stretched(rings, 5))) == (rings, expected, expected)
+    expect (rings, verdict(rings), verdict(model.spread(rings, 5))) == (rings, expected, expected)
     if expected == "OK" { accepted += 1 }
   }
 

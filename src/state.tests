@@ -4,11 +4,11 @@ import ./bounds { Bounds }
 import ./grid { Point }
 import ./model { Rings }
 import ./previews { Move }
-import ./shapes { Shape }
+import ./shapes { shape_of }
 import ./wide
 
 fn draw(edit draft: Draft, state: State, name: Str, rings: Rings) {
-  draft.draw(name, Frozen.of(Shape(rings[0], rings[1..])), is_on_map: state.zones.has(name))
+  draft.draw(name, shape_of(rings), is_on_map: state.zones.has(name))
 }
 
 // Redraws, adds or drops a few zones, in `map` too. A dropped zone is left there with no rings.

@@ -1,6 +1,6 @@
 import random
 import ./model
-import ./shapes { Shape }
+import ./shapes { shape_of }
 
 fn stops(edges: [Edge], extra: [Point], block_size: BlockSize) -> List<Stop> {
   var found = List<Stop>()
@@ -14,7 +14,7 @@ test "the size of the blocks makes no difference" {
   for _ in 0..40 {
     var edges = List<Edge>()
     for owner, rings in model.random_map(edit rng, 12, 40) {
-      edges.append(Shape(rings[0], rings[1..]).edges(owner))
+      edges.append(shape_of(rings).edges(owner))
     }
 
     extra = model.random_ring(edit rng, 30, 12)

@@ -1,10 +1,7 @@
 import random
 import ./model { Rings }
+import ./shapes { shape_of }
 import ./wide
-
-fn shape_of(rings: Rings) -> Frozen<Shape> {
-  Frozen.of(Shape(rings[0], rings[1..]) catch _ { panic("not a valid shape") })
-}
 
 fn as_float(distance: Distance) -> F64 {
   (F64(distance.whole) + F64(distance.remainder) / F64(distance.denominator)).sqrt()
