@@ -80,8 +80,8 @@ type World {
   addresses: List<Address>,
 }
 
-// A draft, and what it does to the zones at these positions.
-data Redraw { draft: Draft, shapes: Map<Size, Rings> }
+// A draft, beside what it does to the zones at these positions of the plain map.
+data ModeledDraft { draft: Draft, shapes: Map<Size, Rings> }
 
 fn random_world(edit rng: random.Rng) -> World {
   map = wide.random_map(edit rng, 30)
@@ -97,7 +97,7 @@ fn random_world(edit rng: random.Rng) -> World {
 }
 
 // Redraws, adds or drops up to four zones.
-fn World.random_redraw(self, edit rng: random.Rng) -> Redraw {
+fn World.random_draft(self, edit rng: random.Rng) -> ModeledDraft {
   var draft = Draft(@state.zones.revision), map = copy @map, shapes = Map<Size, Rings>()
   for _ in 0..1 + rng.below(4) {
     i = rng.below(map.size)
@@ -115,15 +115,15 @@ fn World.random_redraw(self, edit rng: random.Rng) -> Redraw {
     shapes[i] = map[i]
   }
 
-  Redraw { draft, shapes }
+  ModeledDraft { draft, shapes }
 }
 
-fn Redraw.applied_to(self, map: [Rings]) -> List<Rings> {
+fn ModeledDraft.applied_to(self, map: [Rings]) -> List<Rings> {
   List.filled_by(map.size, i => @shapes.get(i) else map[i])
 }
 
-fn World.expected_moves(self, redraw: Redraw) -> List<Move> {
-  redrawn = redraw.applied_to(@map)
+fn World.expected_moves(self, modeled: ModeledDraft) -> List<Move> {
+  redrawn = modeled.applied_to(@map)
   in_listing_order(@addresses.filter_map(address => {
     (from, to) = (wide.holder(@map, address.point), wide.holder(redrawn, address.point))
     if from == to { none } else { Move { address, from, to } }
@@ -137,12 +137,12 @@ test "anywhere on the grid, each preview lists just what its commit changes" {
   for _ in 0..15 {
     var world = random_world(edit rng)
     for _ in 0..15 {
-      redraw = world.random_redraw(edit rng)
-      preview = world.state.preview(redraw.draft)
-      expect preview.moves == world.expected_moves(redraw)
+      modeled = world.random_draft(edit rng)
+      preview = world.state.preview(modeled.draft)
+      expect preview.moves == world.expected_moves(modeled)
 
-      world.state.commit_previewed(redraw.draft, preview)
-      world.map = redraw.applied_to(world.map)
+      world.state.commit_previewed(modeled.draft, preview)
+      world.map = modeled.applied_to(world.map)
       for move in preview.moves {
         expect world.state.zones.holder(move.address.point) == move.to
       }
@@ -173,8 +173,8 @@ fn World.change_an_address(edit self, edit rng: random.Rng, shown: Preview) {
 }
 
 // Commits another session's draft, unless that would clash with `mine`.
-fn World.redraw_around(edit self, edit rng: random.Rng, mine: Redraw) {
-  theirs = @random_redraw(edit rng)
+fn World.redraw_around(edit self, edit rng: random.Rng, mine: ModeledDraft) {
+  theirs = @random_draft(edit rng)
   clashes = theirs.shapes.any((i, rings) => {
     mine.shapes.any((j, other) => i == j or wide.do_overlap(rings, other))
   })
@@ -191,7 +191,7 @@ test "after any change, a previewed commit is stale just if it would move other 
   for _ in 0..6 {
     var world = random_world(edit rng)
     for _ in 0..25 {
-      mine = world.random_redraw(edit rng)
+      mine = world.random_draft(edit rng)
       shown = world.state.preview(mine.draft)
       if rng.below(2) == 0 {
         world.change_an_address(edit rng, shown)
