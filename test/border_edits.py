@@ -102,5 +102,5 @@ def many_holes(client):
 
 
 for scene in [many_zones, many_corners, many_holes]:
-    with Server(f"borders-{scene.__name__}"):
+    with Server(f"border-edits-{scene.__name__}"):
         scene(Client())
