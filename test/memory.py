@@ -5,6 +5,9 @@ import contextlib
 
 from harness import Client, Server, comb
 
+STREET = "-1000001 0 -999999 0 -1000000 99999"
+STREET_GAINED = "OK 20000 stranded 0 lost 0 gained 20000"
+
 
 def too_many_previews():
     """Previews that don't fit in memory are refused, and their sessions stay open."""
@@ -22,20 +25,27 @@ def too_many_previews():
             editor.expect("ABORT")
 
 
-STREET = "-1000001 0 -999999 0 -1000000 99999"
+@contextlib.contextmanager
+def editing(folder, zones=()):
+    """Starts a server of 200 MB with these zones and a street of addresses, and opens a session."""
+    with Server(folder, STET_MEMORY=str(200 << 20)):
+        editor = Client()
+        if zones:
+            editor.commit(zones)
+        for first in range(0, 20_000, 5_000):
+            editor.expect("REGISTER " + " ".join(f"a{i} -1000000 {i}" for i in range(first, first + 5_000)))
+        editor.expect("BEGIN")
+        yield editor
 
 
-def register_a_street(client):
-    for first in range(0, 20_000, 5_000):
-        client.expect("REGISTER " + " ".join(f"a{i} -1000000 {i}" for i in range(first, first + 5_000)))
-
-
-def begin_beside_combs(editor):
-    """Previews a small draft that has to be checked against all of the combs' corners."""
-    editor.expect("BEGIN")
-    editor.expect(f"DRAW street {STREET}")
-    editor.expect("DRAW fence 2000000 0 2000001 0 2000001 600000")
-    editor.expect("PREVIEW", "OK 20000 stranded 0 lost 0 gained 20000")
+@contextlib.contextmanager
+def editing_beside_combs(folder):
+    """The session has previewed a small draft that has to be checked against all of the combs' corners."""
+    with editing(folder, [f"DRAW comb{i} {comb(i)}" for i in range(3)]) as editor:
+        editor.expect(f"DRAW street {STREET}")
+        editor.expect("DRAW fence 2000000 0 2000001 0 2000001 600000")
+        editor.expect("PREVIEW", STREET_GAINED)
+        yield editor
 
 
 @contextlib.contextmanager
@@ -55,11 +65,7 @@ def memory_filled():
 
 def commit_without_room():
     """A commit that doesn't fit in memory is refused, and goes through once there's room."""
-    with Server("tight", STET_MEMORY=str(200 << 20)):
-        editor = Client()
-        editor.commit([f"DRAW comb{i} {comb(i)}" for i in range(3)])
-        register_a_street(editor)
-        begin_beside_combs(editor)
+    with editing_beside_combs("tight") as editor:
         with memory_filled():
             editor.expect("COMMIT PREVIEWED", "ERR unavailable")
             editor.expect("STATUS", "OK zones 3 addresses 20000")
@@ -85,17 +91,13 @@ def any_request_without_room():
         ("DRAW long" + " 1 1" * 1_000_000, "ERR limit zone_corners 100000"),
         (f"DRAW comb3 {comb(3)} 0 900000", "ERR limit zone_corners 100000"),
         ("DROP nowhere", "ERR missing"),
-        ("PREVIEW", "OK 20000 stranded 0 lost 0 gained 20000"),
+        ("PREVIEW", STREET_GAINED),
         ("COMMIT", "ERR incomplete comb3"),
         ("OVERLOOK", "OK"),
         ("COMMIT PREVIEWED", "ERR unavailable"),
         ("COMMIT", "ERR unavailable"),
     ]
-    with Server("tighter", STET_MEMORY=str(200 << 20)):
-        editor = Client()
-        editor.commit([f"DRAW comb{i} {comb(i)}" for i in range(3)])
-        register_a_street(editor)
-        begin_beside_combs(editor)
+    with editing_beside_combs("tighter") as editor:
         with memory_filled():
             for request, usual in requests:
                 reply = editor.ask(request)
@@ -111,10 +113,7 @@ def any_request_without_room():
 
 def edits_without_room():
     """An edit that's refused for want of memory is owed, as are the most names that can be."""
-    with Server("owing", STET_MEMORY=str(200 << 20)):
-        editor = Client()
-        register_a_street(editor)
-        editor.expect("BEGIN")
+    with editing("owing") as editor:
         with memory_filled():
             editor.expect("DRAW long" + " 1 1" * 1_000_000, "ERR unavailable")
             editor.expect("COMMIT", "ERR incomplete long")
@@ -129,11 +128,8 @@ def edits_without_room():
 def border_edits_without_room():
     """A border edit that's refused for want of memory is owed, and leaves the draft as it was."""
     requests = ["CUT comb0 tip 1000000 0 2000000 1", "MERGE comb0 post", "BEND 2000000 0 2000000 9"]
-    with Server("editing", STET_MEMORY=str(200 << 20)):
-        editor = Client()
-        editor.commit([f"DRAW comb0 {comb(0)}", "DRAW post 2000000 0 2000001 0 2000000 199996"])
-        register_a_street(editor)
-        editor.expect("BEGIN")
+    zones = [f"DRAW comb0 {comb(0)}", "DRAW post 2000000 0 2000001 0 2000000 199996"]
+    with editing("editing", zones) as editor:
         with memory_filled():
             for request in requests:
                 editor.expect(request, "ERR unavailable")
@@ -145,12 +141,9 @@ def border_edits_without_room():
 
 def unknown_commands_without_room():
     """A command is unknown even if there isn't the memory to parse its line."""
-    with Server("strangers", STET_MEMORY=str(200 << 20)):
-        editor = Client()
-        register_a_street(editor)
-        editor.expect("BEGIN")
+    with editing("strangers") as editor:
         editor.expect(f"DRAW street {STREET}")
-        editor.expect("PREVIEW", "OK 20000 stranded 0 lost 0 gained 20000")
+        editor.expect("PREVIEW", STREET_GAINED)
         with memory_filled():
             stranger = Client()
             assert stranger.ask_all(["HELLO" + " 1" * 500_000, "UNREGISTER a7"]) == ["ERR unknown", ""]
