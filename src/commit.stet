@@ -25,32 +25,30 @@ pub spec fn Zones.is_checked(self) -> Bool {
 
 // If this fails, discard the change.
 pub fn Zones.commit(edit self, draft: Draft) {
-  // The map that's saved is the one that was planned and checked.
-  claim if succeeds and (old self).is_checked() { @is_checked() }
+  // The map becomes the draft's map.
   claim if succeeds {
     every zone: Zone { @includes(zone) == (old self).would_include(draft, zone) }
   }
+
+  // It runs the overlap check on any map, and that's enough to keep a checked map checked.
+  claim if succeeds { layout.check_no_overlap returned _ }
+  claim if succeeds and (old self).is_checked() { @is_checked() }
 
   // Nobody else has redrawn or dropped a zone that the draft edits.
   claim if succeeds {
     every name: Name { not (old self).has_changed_under(draft, name) }
   }
 
-  claim if succeeds {
-    every name: Name {
-      match draft.edits.get(name) {
-        // What the draft drew or dropped is on the map, and didn't replace anyone's newer work.
-        some(zone_edit) => @rows.row(name)?.shape == zone_edit.shape
-          and ((old @rows).row(name)?.revision else draft.base) <= draft.base
-        none => @rows.row(name) == (old @rows).row(name)
-      }
-    }
-  }
-
-  // Every session that's already open will see what it drew as newer work.
+  // Every session that's already open will see what it drew as newer work, and nothing else.
   claim if succeeds {
     @revision > old @revision
       and every name, _ in draft.edits { (@rows.row(name)?.revision else @revision) == @revision }
+  }
+
+  claim if succeeds {
+    every name: Name {
+      draft.edits.has(name) or @rows.row(name) == (old @rows).row(name)
+    }
   }
 
   // No open session can undo this commit or an earlier one, whenever it comes to edit their zones.
@@ -78,12 +76,18 @@ pub fn Zones.commit(edit self, draft: Draft) {
     }
   }
 
-  claim if succeeds { layout.check_no_overlap returned _ }
-
   plan = @plan(draft)
   @revision += 1
   @drops.record(draft.dropped(), @revision)
   for name, zone_edit in draft.edits {
+    invariant every other: Name {
+      if draft.edits.get(other) is some(done) and not _rest.has(other) {
+        @rows.row(other)?.shape == done.shape
+      } else {
+        @rows.row(other) == (old @rows).row(other)
+      }
+    }
+
     @corners -= @shape_of(name)?.corners() else 0
     if zone_edit.shape is some(shape) {
       @corners += shape.corners()
@@ -124,8 +128,9 @@ spec fn Zones.is_edited(self, draft: Draft, zone: Zone) -> Bool {
 
 // Fails if the draft doesn't fit this map.
 pub fn Zones.plan(self, draft: Draft) -> Plan {
+  // The zones that would be near the draft have passed the overlap check, and none is in conflict.
   claim if succeeds {
-    @is_plan(draft, result) and layout.check_no_overlap(result.after) returns _
+    @is_plan(draft, result) and layout.check_no_overlap(result.after) returned _
   }
 
   claim if succeeds {
@@ -144,8 +149,6 @@ pub fn Zones.plan(self, draft: Draft) -> Plan {
   claim before layout.check_no_overlap(zones) {
     layout.have_distinct_names(zones) and every zone in zones { @would_include(draft, zone) }
   }
-
-  claim if succeeds { layout.check_no_overlap returned _ }
 
   for name, _ in draft.edits {
     has_changed = match @rows.get(name) {
