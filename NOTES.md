@@ -28,7 +28,6 @@ Shapes:
 
 Sessions:
 - Lookups, ZONES and plain SHAPE show the committed map, even during a session. REGISTER and UNREGISTER take effect at once, and aren't part of a draft.
-- Zones in a draft may overlap until PREVIEW or COMMIT, so that a border can be moved one side at a time.
 - A preview's pages describe the moment that it was made. A plain COMMIT doesn't recheck it, and goes ahead if the shapes fit, even if that strands an address.
 - A refused DRAW or DROP owes the word after its command, if that's a valid name, whatever else is wrong with the line. So `DROP west east` owes just west.
 - To DROP or merge away a zone that the draft added takes that back, so it's no longer in conflict, and isn't a drop to anyone else. A zone of that name that someone has since committed then shows on the draft's map. Their commit added that ground, and the MERGE didn't.
