@@ -92,7 +92,7 @@ fn run(edit session: Session?, request: Request) -> Text {
     (old session)?.preview is some(preview) and preview == shown
   }
 
-  // Nothing is committed while an edit is owed, and it's owed until a request settles it.
+  // Nothing is committed while there's a debt, and each stays until a request settles it.
   claim before Zones.commit { old session is some(open) and open.owed.is_empty() }
   claim if succeeds {
     every debt: Debt {

@@ -1,6 +1,7 @@
 // Whether there's room in the process's memory limit, which STET_MEMORY sets. There are three
 // rules, each against its own harm:
-// - Sessions mustn't crowd out the work of other requests, so they stop growing at 70%.
+// - Sessions mustn't crowd out the work of other requests, so they stop taking new shapes and
+//   previews at 70%.
 // - What's saved has to fit again after a restart, so a write is refused unless it would. The store
 //   also stops adding rows at about 75%, which comes first under limits of about 100 MB and up. But
 //   it lets addresses move however full it is, and doesn't allow for loading.
@@ -30,7 +31,8 @@ fn most_to_serve(limit: Int) -> Int { limit / 16 * 15 - overhead }
 //
 // DRAW and PREVIEW ask before their work, so that a full server doesn't spend seconds on what it
 // won't keep. A border edit asks afterward. Its short line doesn't say how much it will make, and
-// its own refusals, such as `missing` and `exists`, have to come first.
+// its own refusals, such as `missing` and `exists`, have to come first. DROP never asks, since a
+// client needs it to make room.
 pub fn check_room_for_session() {
   if not config.has_memory_for_growth() { fail Refusal.unavailable }
 }
@@ -51,7 +53,7 @@ pub fn Room.check(self, rows: Int) {
   if @max_rows is some(most) and rows > most { fail Refusal.unavailable }
 }
 
-// A write that only removes data always goes ahead, since that's how to make room. Any other may
+// A write that only removes data has no bound, since that's how to make room. Any other may
 // take more memory even if it adds no row, by moving an address or redrawing a zone.
 fn may_grow(write: Write) -> Bool {
   match write {
