@@ -58,7 +58,7 @@ pub fn Draft.draw(edit self, name: Name, take shape: Frozen<Shape>, is_on_map: B
       and drawn.did_exist == ((old @edits).get(name)?.did_exist else is_on_map)
   }
 
-  @apply(Redraw { name, shape, is_on_map })
+  @apply(name, shape, is_on_map)
 }
 
 pub fn Draft.drop(edit self, name: Name, is_on_map: Bool) {
@@ -76,15 +76,15 @@ pub fn Draft.drop(edit self, name: Name, is_on_map: Bool) {
 
   is_there = @edits.get(name).map(zone_edit => zone_edit.shape is not none) else is_on_map
   if not is_there { fail Refusal.missing }
-  @apply(Redraw { name, shape: none, is_on_map })
+  @apply(name, none, is_on_map)
 }
 
 // This works in place, so it's as quick in a full draft as in an empty one.
-fn Draft.apply(edit self, take redraw: Redraw) {
-  new_edit = @outcome(redraw)
-  usage = @usage.replacing(@edits.get(redraw.name), new_edit)
+fn Draft.apply(edit self, name: Name, take shape: Frozen<Shape>?, is_on_map: Bool) {
+  new_edit = @outcome(name, shape, is_on_map)
+  usage = @usage.replacing(@edits.get(name), new_edit)
   usage.check_quotas()
-  put(edit @edits, take redraw.name, new_edit)
+  put(edit @edits, name, new_edit)
   @usage = usage
 }
 
@@ -125,7 +125,7 @@ pub fn Draft.after(self, redraws: [Redraw]) -> Draft {
       }
     }
 
-    new_edit = @outcome(redraw)
+    new_edit = @outcome(redraw.name, redraw.shape, redraw.is_on_map)
     usage = usage.replacing(edits.get(redraw.name), new_edit)
     put(edit edits, redraw.name, new_edit)
   }
@@ -136,13 +136,13 @@ pub fn Draft.after(self, redraws: [Redraw]) -> Draft {
 
 // The edit that a redraw leaves. To drop a zone that the draft added takes that back, and leaves
 // none.
-fn Draft.outcome(self, redraw: Redraw) -> Edit? {
-  did_exist = @edits.get(redraw.name)?.did_exist else redraw.is_on_map
-  if redraw.shape is none and not did_exist { return none }
-  Edit { shape: redraw.shape, did_exist }
+fn Draft.outcome(self, name: Name, take shape: Frozen<Shape>?, is_on_map: Bool) -> Edit? {
+  did_exist = @edits.get(name)?.did_exist else is_on_map
+  if shape is none and not did_exist { return none }
+  Edit { shape, did_exist }
 }
 
-fn put(edit edits: Map<Name, Edit>, take name: Name, take new_edit: Edit?) {
+fn put(edit edits: Map<Name, Edit>, name: Name, take new_edit: Edit?) {
   if take new_edit is some(kept) { edits[name] = kept } else { edits.swap_remove(name) }
 }
 
